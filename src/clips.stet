@@ -1,0 +1,72 @@
+// A clip is an edit in which every length is known. Clips share their parts, so a segment that's
+// used many times is only stored once.
+import ./millis { Millis }
+
+pub data Recording { name: Text, file: Text, duration: Millis }
+
+pub type Clip { pub readonly length: Millis, pub readonly content: Content }
+  // No trim reaches outside what it trims, and no part hangs over the end of its mix.
+  claim match @content {
+    :recording(source) => @length == source.duration
+    :excerpt(source, from) => from + @length <= source.length
+    :looped(body) => body.length > 0
+    :mix(parts) => every part in parts.value { part.at + part.clip.length <= @length }
+  }
+
+pub type Content =
+  | recording(Frozen<Recording>)
+  | excerpt(Frozen<Clip>, from: Millis)
+  | looped(Frozen<Clip>)
+  | mix(Frozen<List<Part>>)  // A sequence, an overlay or, with no parts, a silence.
+
+pub data Part { at: Millis, clip: Clip }
+
+// An edit that can't be made.
+pub type Misfit =
+  | past_the_end(at: Millis, length: Millis)
+  | backward(from: Millis, to: Millis)
+  | empty_loop
+  | too_long
+
+pub fn whole(take recording: Recording) -> Clip {
+  Clip { length: recording.duration, content: :recording(Frozen.of(recording)) }
+}
+
+pub fn silence(length: Millis) -> Clip { Clip { length, content: :mix(Frozen.of(List<Part>())) } }
+
+pub fn Clip.excerpt(take self, from: Millis, to: Millis) -> Clip {
+  claim succeeds == (from <= to <= old @length)
+  claim if succeeds { result.length == to - from }
+
+  if max(from, to) > @length { fail Misfit.past_the_end(max(from, to), @length) }
+  if from > to { fail Misfit.backward(from, to) }
+  Clip { length: to - from, content: :excerpt(Frozen.of(self), from) }
+}
+
+// Repeats the clip for `length`, cutting the last repeat short if it has to.
+pub fn Clip.looped(take self, length: Millis) -> Clip {
+  if @length == 0 { fail Misfit.empty_loop }
+  Clip { length, content: :looped(Frozen.of(self)) }
+}
+
+// Starts all the layers together, and lasts as long as the longest.
+pub fn overlay(layers: [Clip]) -> Clip { mix(layers.map(clip => Part { at: 0, clip })) }
+
+pub fn sequence(items: [Clip]) -> Clip {
+  var parts = List<Part>(), end: Millis = 0
+  for clip in items {
+    part = Part { at: end, clip }
+    end = part.end()
+    parts.push(part)
+  }
+
+  mix(parts)
+}
+
+fn mix(take parts: List<Part>) -> Clip {
+  var length: Millis = 0
+  for part in parts { length = max(length, part.end()) }
+  Clip { length, content: :mix(Frozen.of(parts)) }
+}
+
+fn Part.end(self) -> Millis { Millis.of(@at + @clip.length) else fail Misfit.too_long }
