@@ -1,15 +1,18 @@
 // A clip is an edit in which every length is known. Clips share their parts, so a segment that's
 // used many times is only stored once.
+import ./curves { Effect }
 import ./millis { Millis }
 
 pub data Recording { name: Text, file: Text, duration: Millis }
 
 pub type Clip { pub readonly length: Millis, pub readonly content: Content }
-  // No trim reaches outside what it trims, and no part hangs over the end of its mix.
+  // No trim or fade reaches outside what it edits, and no part hangs over the end of its mix.
   claim match @content {
     :recording(source) => @length == source.duration
     :excerpt(source, from) => from + @length <= source.length
     :looped(body) => body.length > 0
+    :shaped(inner, effect) => @length == inner.length
+      and if effect is :fade(fade) { fade.length <= @length }
     :mix(parts) => every part in parts.value { part.at + part.clip.length <= @length }
   }
 
@@ -17,6 +20,7 @@ pub type Content =
   | recording(Frozen<Recording>)
   | excerpt(Frozen<Clip>, from: Millis)
   | looped(Frozen<Clip>)
+  | shaped(Frozen<Clip>, Effect)
   | mix(Frozen<List<Part>>)  // A sequence, an overlay or, with no parts, a silence.
 
 pub data Part { at: Millis, clip: Clip }
@@ -25,6 +29,7 @@ pub data Part { at: Millis, clip: Clip }
 pub type Misfit =
   | past_the_end(at: Millis, length: Millis)
   | backward(from: Millis, to: Millis)
+  | long_fade(fade: Millis, length: Millis)
   | empty_loop
   | too_long
 
@@ -47,6 +52,11 @@ pub fn Clip.excerpt(take self, from: Millis, to: Millis) -> Clip {
 pub fn Clip.looped(take self, length: Millis) -> Clip {
   if @length == 0 { fail Misfit.empty_loop }
   Clip { length, content: :looped(Frozen.of(self)) }
+}
+
+pub fn Clip.shaped(take self, effect: Effect) -> Clip {
+  if effect is :fade(fade) and fade.length > @length { fail Misfit.long_fade(fade.length, @length) }
+  Clip { length: @length, content: :shaped(Frozen.of(self), effect) }
 }
 
 // Starts all the layers together, and lasts as long as the longest.

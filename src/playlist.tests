@@ -1,7 +1,16 @@
+import ./curves { Direction, Effect, Fade }
 import ./millis { Millis, max_millis }
 
 fn tape(name: Str, duration: Millis) -> Clip {
   clips.whole(Recording { name, file: "{name}.wav", duration })
+}
+
+fn fade(direction: Direction, length: Millis) -> Effect {
+  :fade(Fade { direction, shape: :linear, length })
+}
+
+fn curve(effect: Effect, start: Millis, offset: Millis, length: Millis) -> Curve {
+  Curve { effect, window: Window { start, offset, length } }
 }
 
 // Gives each entry as "START NAME OFFSET..END_OFFSET".
@@ -37,6 +46,30 @@ test "a trim far into a loop skips the repeats before it" {
 test "edits that don't fit are refused" {
   expect tape("a", 10).excerpt(0, 11) fails :past_the_end(11, 10)
   expect tape("a", 10).excerpt(6, 5) fails :backward(6, 5)
+  expect tape("a", 10).shaped(fade(each(Direction.all), 11)) fails :long_fade(11, 10)
   expect tape("a", 0).looped(5) fails :empty_loop
   expect clips.sequence([tape("a", max_millis), tape("b", 1)]) fails :too_long
+}
+
+test "trimming through fades keeps the rest of each" {
+  faded = tape("a", 100).shaped(fade(:rising, 20)).shaped(fade(:falling, 30))
+  expect flatten(faded.excerpt(5, 80))[0].curves
+    == [curve(fade(:falling, 30), 65, 0, 10), curve(fade(:rising, 20), 0, 5, 15)]
+  expect flatten(faded.excerpt(5, 80).excerpt(2, 4))[0].curves
+    == [curve(fade(:rising, 20), 0, 7, 2)]
+  expect flatten(faded.excerpt(20, 70))[0].curves.is_empty()
+}
+
+test "a fade over a loop carries on from one repeat to the next" {
+  out = fade(:falling, 8)
+  entries = flatten(tape("a", 10).looped(25).shaped(out))
+  expect entries.size == 3 and entries[0].curves.is_empty()
+  expect entries[1].curves == [curve(out, 17, 0, 3)]
+  expect entries[2].curves == [curve(out, 20, 3, 5)]
+}
+
+test "a volume applies to its own layer alone" {
+  entries = flatten(clips.overlay([tape("a", 10).shaped(:volume(25)), tape("b", 10)]))
+  expect entries[0].curves == [curve(:volume(25), 0, 0, 10)]
+  expect entries[1].curves.is_empty()
 }

@@ -33,6 +33,15 @@ pub fn Window.onto_source(self, from: Millis) -> Window {
   Window { ..self, offset: from + @offset }
 }
 
+// Returns the part of this window that's on air while `other` is, if there's any.
+pub fn Window.during(self, other: Window) -> Window? {
+  start = max(@start, other.start)
+  end = min(@end(), other.end())
+  if start >= end { return none }
+
+  Window { start, offset: @offset + start - @start, length: end - start }
+}
+
 test "a part is cut to what's in view" {
   window = Window { start: 100, offset: 10, length: 20 }
   expect window.onto_part(0, 15) == Window { start: 100, offset: 10, length: 5 }
