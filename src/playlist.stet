@@ -1,6 +1,7 @@
 // Flattens a clip, by pushing each of its trims and fades down to the recordings.
 import ./clips { Clip, Recording }
 import ./curves { Curve }
+import ./meaning { Gain, Sound, heard, heard_in_mix }
 import ./window { Window }
 
 // One line of the playout list. Its volume is the product of its curves, the outermost of which is
@@ -13,15 +14,54 @@ pub type Entry {
   // No excerpt reaches outside its recording.
   claim @window.offset + @window.length <= @source.duration
 
+// Returns all that a playout system plays at this time, given these entries.
+pub spec fn played(entries: [Entry], time: Int) -> [Sound] {
+  entries.flat_map(entry => entry.sound_at(time))
+}
+
+spec fn Entry.sound_at(self, time: Int) -> [Sound] {
+  if not @window.is_on_air(time) { return [] }
+  [Sound { source: @source.value, offset: @window.offset_at(time), gains: gains_at(@curves, time) }]
+}
+
+spec fn gains_at(curves: [Curve], time: Int) -> [Gain] {
+  last = curves.last() else return []
+  earlier = gains_at(curves[..curves.size - 1], time)
+  if not last.window.is_on_air(time) { return earlier }
+  earlier + [Gain { effect: last.effect, offset: last.window.offset_at(time) }]
+}
+
+// Returns what should be heard of a clip at this time, through a window and under some curves.
+spec fn shown(clip: Clip, window: Window, curves: [Curve], time: Int) -> [Sound] {
+  if window.is_on_air(time) {
+    heard(clip, window.offset_at(time), gains_at(curves, time))
+  } else {
+    []
+  }
+}
+
 // Returns the entries in order of their start times. Those that start together stay in the order
 // that they were written in.
 pub fn flatten(clip: Clip) -> List<Entry> {
+  // At every millisecond, the list plays just what the clip describes, at the same point of each
+  // fade.
+  claim every time: Int { is_permutation(played(result, time), heard(clip, time, [])) }
+  claim every i in 1..result.size { result[i - 1].window.start <= result[i].window.start }
+
   var entries = List<Entry>()
   if clip.length > 0 {
     add_entries(edit entries, clip, Window { start: 0, offset: 0, length: clip.length }, [])
   }
 
+  prove every time: Int { played(entries, time) == heard(clip, time, []) }
+  spec unsorted = entries
   entries.sort_by_int(entry => entry.window.start)
+  prove every time: Int {
+    is_permutation(played(entries, time), played(unsorted, time))
+  } by {
+    order_is_not_heard(entries, unsorted, time)
+  }
+
   entries
 }
 
@@ -29,25 +69,16 @@ pub fn flatten(clip: Clip) -> List<Entry> {
 // trimmed away is never expanded.
 fn add_entries(edit entries: List<Entry>, clip: Clip, window: Window, curves: [Curve]) {
   proved require window.offset + window.length <= clip.length
+  claim every time: Int {
+    played(entries, time) == played(old entries, time) + shown(clip, window, curves, time)
+  }
 
   match clip.content {
-    :recording(source) => entries.push(Entry {
-      source,
-      window,
-      curves: curves.filter_map(curve => curve.during(window)),
-    })
+    :recording(source) =>
+      entries.push(Entry { source, window, curves: curves_during(curves, window) })
     :excerpt(source, from) =>
       add_entries(edit entries, source.value, window.onto_source(from), curves)
-    :looped(body) => {
-      var at = window.offset - window.offset % body.length
-      while at < window.end_offset() {
-        if window.onto_part(at, body.length) is some(repeat) {
-          add_entries(edit entries, body.value, repeat, curves)
-        }
-
-        at += body.length
-      }
-    }
+    :looped(body) => add_repeats(edit entries, body.value, window, curves)
     :shaped(inner, effect) => {
       (at, length) = effect.extent(clip.length)
       var all = copy curves
@@ -57,10 +88,76 @@ fn add_entries(edit entries: List<Entry>, clip: Clip, window: Window, curves: [C
 
       add_entries(edit entries, inner.value, window, all)
     }
-    :mix(parts) => for part in parts.value {
+    :mix(parts) => for index, part in parts.value {
+      invariant every time: Int {
+        played(entries, time)
+          == played(old entries, time)
+            + if window.is_on_air(time) {
+              heard_in_mix(parts.value[..index], window.offset_at(time), gains_at(curves, time))
+            } else {
+              []
+            }
+      }
+
       if window.onto_part(part.at, part.clip.length) is some(visible) {
         add_entries(edit entries, part.clip, visible, curves)
       }
     }
   }
+}
+
+// Adds what the window shows of an endless loop of `body`.
+fn add_repeats(edit entries: List<Entry>, body: Clip, window: Window, curves: [Curve]) {
+  proved require body.length > 0
+  claim every time: Int {
+    played(entries, time)
+      == played(old entries, time)
+        + if window.is_on_air(time) {
+          heard(body, window.offset_at(time) % body.length, gains_at(curves, time))
+        } else {
+          []
+        }
+  }
+
+  for repeat in window.offset / body.length..window.end_offset().ceil_div(body.length) {
+    invariant every time: Int {
+      played(entries, time)
+        == played(old entries, time)
+          + if window.is_on_air(time) and window.offset_at(time) < repeat * body.length {
+            heard(body, window.offset_at(time) % body.length, gains_at(curves, time))
+          } else {
+            []
+          }
+    }
+
+    if window.onto_part(repeat * body.length, body.length) is some(visible) {
+      add_entries(edit entries, body, visible, curves)
+    }
+  }
+}
+
+fn curves_during(curves: [Curve], excerpt: Window) -> List<Curve> {
+  claim every time: Int {
+    if excerpt.is_on_air(time) { gains_at(result, time) == gains_at(curves, time) }
+  }
+
+  curves.filter_map(curve => curve.during(excerpt))
+}
+
+proof fn order_is_not_heard(a: [Entry], b: [Entry], time: Int) {
+  require is_permutation(a, b)
+  claim is_permutation(played(a, time), played(b, time))
+
+  prove every sound: Sound {
+    played(a, time).count_of(sound) == played(b, time).count_of(sound)
+  } by {
+    count_by_entry(a, time, sound)
+    count_by_entry(b, time, sound)
+    permutation_sum(a, b, entry => entry.sound_at(time).count_of(sound))
+  }
+}
+
+proof fn count_by_entry(entries: [Entry], time: Int, sound: Sound) {
+  claim played(entries, time).count_of(sound)
+    == entries.sum(entry => entry.sound_at(time).count_of(sound))
 }
