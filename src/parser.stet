@@ -1,0 +1,178 @@
+// Reads a script by recursive descent. Line breaks mean nothing, and README.md has the language.
+import ./clips { Recording }
+import ./curves { Direction, Percent, Shape }
+import ./millis { Millis }
+import ./problem { Problem }
+import ./syntax { Definition, Expression, Form, Ramp, Script, Trim }
+import ./tokens { Kind, Token }
+
+const keywords: List<Text> = [
+  "recording", "segment", "show", "sequence", "overlay", "from", "to", "for", "fade", "volume",
+  "linear", "equal-power",
+]
+
+type Parser { tokens: List<Token>, position: Size = 0 }
+
+pub fn parse(text: Str) -> Script {
+  var parser = Parser { tokens: tokens.split(text) }
+  var script = Script { definitions: [], show: none }
+  while parser.peek().kind is not :end {
+    definition = if parser.eat("recording") {
+      parser.recording()
+    } else if parser.eat("segment") {
+      parser.segment()
+    } else if parser.eat("show") {
+      show = parser.segment()
+      if script.show is some(first) {
+        fail Problem { at: show.at, message: "a script has one show, and this one has `{first}`" }
+      }
+
+      script.show = show.name
+      show
+    } else {
+      fail parser.expected("`recording`, `segment` or `show`")
+    }
+
+    script.definitions.push(definition)
+  }
+
+  script
+}
+
+// NAME = "FILE" DURATION
+fn Parser.recording(edit self) -> Definition {
+  at = @peek().at
+  name = @name()
+  @require_symbol("=")
+  file = @take_token(:quoted, "a file name in quotes")
+  if file.text.is_blank() {
+    fail Problem { at: file.at, message: "this file name is blank" }
+  }
+
+  recording = Recording { name, file: file.text, duration: @millis() }
+  Definition { at, name, body: Expression { at, form: :recording(recording) } }
+}
+
+// NAME = EXPRESSION
+fn Parser.segment(edit self) -> Definition {
+  at = @peek().at
+  name = @name()
+  @require_symbol("=")
+  Definition { at, name, body: @expression() }
+}
+
+// Something to play, and then its edits, each of which applies to all that's before it.
+fn Parser.expression(edit self) -> Expression {
+  var edited = @operand()
+  loop {
+    at = @peek().at
+    form: Form = if @eat("from") {
+      from = @millis()
+      :excerpt(edited, Trim { from, to: if @eat("to") { @millis() } else { none } })
+    } else if @eat("to") or @eat("for") {
+      :excerpt(edited, Trim { from: 0, to: @millis() })
+    } else if @eat("fade") {
+      :fade(edited, @direction(), @ramp())
+    } else if @eat("volume") {
+      :volume(edited, @percent())
+    } else {
+      return edited
+    }
+
+    edited = Expression { at, form }
+  }
+}
+
+fn Parser.operand(edit self) -> Expression {
+  at = @peek().at
+  form: Form = if @eat("sequence") {
+    :sequence(@group())
+  } else if @eat("overlay") {
+    :overlay(@group())
+  } else {
+    :named(@name())
+  }
+
+  Expression { at, form }
+}
+
+// One or more expressions in braces, with or without commas.
+fn Parser.group(edit self) -> List<Expression> {
+  @require_symbol("\{")
+  var members = List<Expression>()
+  loop {
+    members.push(@expression())
+    _ = @eat(",")
+    if @eat("}") { return members }
+  }
+}
+
+fn Parser.direction(edit self) -> Direction {
+  for direction in Direction.all {
+    if @eat(direction.label) { return direction }
+  }
+
+  fail @expected("`in` or `out`")
+}
+
+fn Parser.ramp(edit self) -> Ramp {
+  length = @millis()
+  for shape in Shape.all {
+    if @eat(shape.label) { return Ramp { length, shape } }
+  }
+
+  Ramp { length, shape: :linear }
+}
+
+fn Parser.percent(edit self) -> Percent {
+  mistake = @expected("a whole percentage such as 25%")
+  number = @take_token(:number, "a percentage").text.to_int() else fail mistake
+  @require_symbol("%")
+  Percent.of(number) else panic("a number token begins with a digit")
+}
+
+fn Parser.millis(edit self) -> Millis {
+  token = @take_token(:number, "a time")
+  millis.parse(token.text) catch bad { fail Problem { at: token.at, message: bad.message } }
+}
+
+fn Parser.name(edit self) -> Text {
+  token = @take_token(:word, "a name")
+  if keywords.has(token.text) {
+    fail Problem { at: token.at, message: "expected a name, but `{token.text}` is a keyword" }
+  }
+
+  token.text
+}
+
+// Nothing consumes the `end` token, so there's always one to look at.
+fn Parser.peek(self) -> read Token { @tokens[@position] }
+
+// Consumes this keyword or symbol if it's next, and returns whether it did.
+fn Parser.eat(edit self, text: Str) -> Bool {
+  is_next = @peek().kind is :word | :symbol and @peek().text == text
+  if is_next { @position += 1 }
+  is_next
+}
+
+fn Parser.require_symbol(edit self, symbol: Str) {
+  if not @eat(symbol) { fail @expected("`{symbol}`") }
+}
+
+fn Parser.take_token(edit self, kind: Kind, description: Str) -> Token {
+  token = copy @peek()
+  if token.kind != kind { fail @expected(description) }
+  @position += 1
+  token
+}
+
+fn Parser.expected(self, description: Str) -> Problem {
+  token = @peek()
+  found = match token.kind {
+    :word | :number | :symbol => "`{token.text}`"
+    :quoted => "\"{token.text}\""
+    :end => "the end of the script"
+  }
+
+  Problem { at: token.at, message: "expected {description}, but found {found}" }
+}

@@ -1,0 +1,48 @@
+fn body(text: Str) -> Form { parse("segment s = {text}").definitions[0].body.form }
+
+fn refusal(text: Str) -> Text {
+  _ = parse(text) catch problem { return problem.report("", text) }
+  "accepted"
+}
+
+test "definitions" {
+  script = parse("recording é = \"é.wav\" 1:00\nshow matin = x segment x = é")
+  expect script.show == "matin"
+  expect script.definitions.map(definition => definition.name) == ["é", "matin", "x"]
+  expect script.definitions[0].body.form
+    == :recording(Recording { name: "é", file: "é.wav", duration: 60_000 })
+}
+
+test "each edit" {
+  expect body("a from 1s to 2s") is :excerpt(_, Trim { from: 1000, to: some(2000) })
+  expect body("a from 1s") is :excerpt(_, Trim { from: 1000, to: none })
+  expect body(each("a to 2s", "a for 2s")) is :excerpt(_, Trim { from: 0, to: some(2000) })
+  expect body("a fade in 1s") is :fade(_, :rising, Ramp { shape: :linear, .. })
+  expect body("a fade out 1s equal-power") is :fade(_, :falling, Ramp { shape: :equal_power, .. })
+  expect body("a volume 25%") is :volume(_, 25)
+}
+
+test "edits apply from left to right" {
+  expect body("a fade in 2s from 1s") is :excerpt(Expression { form: :fade(_, _, _), .. }, _)
+}
+
+test "commas are optional in a group" {
+  expect body(`sequence { a for 1s b, c, }`) is :sequence([_, _, _])
+  expect body(`overlay { a sequence { b c } }`) is :overlay([_, _])
+}
+
+test "mistakes are reported where they are" {
+  expect refusal("a") == ":1:1: expected `recording`, `segment` or `show`, but found `a`"
+  expect refusal("show a b") == ":1:8: expected `=`, but found `b`"
+  expect refusal("show a =") == ":1:9: expected a name, but found the end of the script"
+  expect refusal("show to = a") == ":1:6: expected a name, but `to` is a keyword"
+  expect refusal(`show a = "overlay"`) == `:1:10: expected a name, but found "overlay"`
+  expect refusal(`show a = overlay {}`) == ":1:19: expected a name, but found `}`"
+  expect refusal("show a = b fade 1s") == ":1:17: expected `in` or `out`, but found `1s`"
+  expect refusal("show a = b volume 2.5%")
+    == ":1:19: expected a whole percentage such as 25%, but found `2.5`"
+  expect refusal("show a = b to 0.0001s")
+    == ":1:15: a time has to be a whole number of milliseconds"
+  expect refusal("show a = b\nshow c = b") == ":2:6: a script has one show, and this one has `a`"
+  expect refusal(`recording a = "" 1s`) == ":1:15: this file name is blank"
+}
