@@ -1,7 +1,7 @@
 // A clip is an edit in which every length is known. Clips share their parts, so a segment that's
 // used many times is only stored once.
 import ./curves { Effect }
-import ./millis { Millis }
+import ./millis { Millis, clock }
 
 pub data Recording { name: Text, file: Text, duration: Millis }
 
@@ -32,6 +32,17 @@ pub type Misfit =
   | long_fade(fade: Millis, length: Millis)
   | empty_loop
   | too_long
+
+pub fn Misfit.message(self) -> Text {
+  match self {
+    :past_the_end(at, length) => "can't cut at {clock(at)} in something that lasts {clock(length)}"
+    :backward(from, to) => "this excerpt ends at {clock(to)}, before it begins at {clock(from)}"
+    :long_fade(fade, length) =>
+      "can't fade for {clock(fade)} in something that lasts {clock(length)}"
+    :empty_loop => "can't loop something that lasts no time"
+    :too_long => "this is too long to count in exact milliseconds"
+  }
+}
 
 pub fn whole(take recording: Recording) -> Clip {
   Clip { length: recording.duration, content: :recording(Frozen.of(recording)) }

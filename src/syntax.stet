@@ -23,3 +23,18 @@ pub type Form =
 pub data Trim { from: Millis, to: Millis? }
 
 pub data Ramp { length: Millis, shape: Shape }
+
+// Adds the name of each recording and segment that this plays, and where that's written.
+pub fn Expression.add_played_names(self, edit names: List<Name>) {
+  match @form {
+    :recording(_) => {}
+    :named(name) => names.push(Name { at: @at, text: name })
+    :sequence(members) | :overlay(members) => for member in members {
+      member.add_played_names(edit names)
+    }
+    :excerpt(inner, _) | :fade(inner, _, _) | :volume(inner, _) =>
+      inner.add_played_names(edit names)
+  }
+}
+
+pub data Name { at: Size, text: Text }
