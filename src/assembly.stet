@@ -1,39 +1,108 @@
-// Turns a script's definitions into clips, and rejects any edit that doesn't fit.
+// Turns a script's definitions into clips, and rejects any edit that doesn't fit. Fixed lengths
+// come up from the recordings, and go down to loops and silences as the room that they have to
+// fill.
 import ./catalog { Catalog }
 import ./clips { Clip, Misfit }
 import ./curves { Fade }
+import ./millis { Millis }
 import ./problem { Problem }
-import ./syntax { Expression }
+import ./syntax { Expression, Trim }
 
-type Assembler { clips: Map<Text, Clip> = Map() }
+// A flexible segment has a clip for each length that it's used at.
+type Assembler { catalog: read Catalog, built: Map<(Text, Millis?), Clip> = Map() }
 
-// Returns the clip of this name. The other definitions are checked too, even if it doesn't use
-// them.
+// Returns the clip of this name. All the definitions that have a length of their own are checked,
+// even those that it doesn't use.
 pub fn assemble(catalog: Catalog, wanted: Str) -> Clip {
   require catalog.definitions.has(wanted)
 
-  var assembler = Assembler {}
+  var assembler = Assembler { catalog }
   for name, definition in catalog.definitions {
-    assembler.clips[name] = assembler.build(definition.body)
+    if not catalog.is_flexible(definition.body) { _ = assembler.named(name, none) }
   }
 
-  assembler.clips[wanted]
+  assembler.named(wanted, none)
 }
 
-fn Assembler.build(edit self, expression: Expression) -> Clip {
-  match expression.form {
-    :recording(recording) => clips.whole(recording)
-    :named(name) => @clips[name]
-    :sequence(items) => clips.sequence(items.map(item => @build(item)))
-    :overlay(layers) => clips.overlay(layers.map(layer => @build(layer)))
-    :excerpt(inner, trim) => {
-      source = @build(inner)
-      source.excerpt(trim.from, trim.to else source.length)
-    }
-    :fade(inner, direction, ramp) =>
-      @build(inner).shaped(:fade(Fade { direction, shape: ramp.shape, length: ramp.length }))
-    :volume(inner, percent) => @build(inner).shaped(:volume(percent))
-  } catch Misfit(misfit) {
+// A flexible expression fills `room` exactly, and is rejected if there's none. No other is given
+// any.
+fn Assembler.build(edit self, expression: Expression, room: Millis?) -> Clip {
+  clip = @build_form(expression, room) catch Misfit(misfit) {
     fail Problem { at: expression.at, message: misfit.message() }
   }
+
+  if room is some(length) and clip.length != length {
+    panic("a flexible part didn't fill its room")
+  }
+
+  clip
+}
+
+fn Assembler.build_form(edit self, expression: Expression, room: Millis?) -> Clip {
+  match expression.form {
+    :recording(recording) => clips.whole(recording)
+    :named(name) => @named(name, room) catch problem {
+      fail Problem { ..problem, used_at: expression.at }
+    }
+    :silence => clips.silence(room else fail Misfit.endless)
+    :sequence(items) => @sequence(items, room)
+    :overlay(layers) => @overlay(layers, room)
+    :excerpt(inner, trim) => @excerpt(inner, trim, room)
+    :looped(body) => @build(body, none).looped(room else fail Misfit.endless)
+    :fade(inner, direction, ramp) =>
+      @build(inner, room).shaped(:fade(Fade { direction, shape: ramp.shape, length: ramp.length }))
+    :volume(inner, percent) => @build(inner, room).shaped(:volume(percent))
+  }
+}
+
+fn Assembler.named(edit self, name: Str, room: Millis?) -> Clip {
+  key: (Text, Millis?) = (name, room)
+  if @built.get(key) is some(earlier) { return earlier }
+
+  clip = @build(@catalog.definitions[name].body, room)
+  @built[key] = clip
+  clip
+}
+
+// A flexible source is made just long enough to reach the excerpt's end.
+fn Assembler.excerpt(edit self, inner: Expression, trim: Trim, room: Millis?) -> Clip {
+  to: Millis? = if room is some(length) { clips.end_of(trim.from, length) } else { trim.to }
+  source = @build(inner, if @catalog.is_flexible(inner) { to } else { none })
+  source.excerpt(trim.from, to else source.length)
+}
+
+// The flexible layers last as long as the longest fixed one.
+fn Assembler.overlay(edit self, layers: [Expression], room: Millis?) -> Clip {
+  fixed = layers.map(layer => @build_if_fixed(layer))
+  length = fixed.filter_map(clip => clip?.length).max() else room
+  if length is none and layers.size > 1 { fail Misfit.only_flexible_layers }
+
+  var all = List<Clip>()
+  for index, layer in layers { all.push(fixed[index] else @build(layer, length)) }
+  clips.overlay(all)
+}
+
+// The one flexible item gets the room that the fixed ones leave.
+fn Assembler.sequence(edit self, items: [Expression], room: Millis?) -> Clip {
+  fixed = items.map(item => @build_if_fixed(item))
+  if fixed.count(clip => clip is none) > 1 { fail Misfit.several_flexible_items }
+
+  taken = fixed.filter_map(clip => clip?.length).sum(length => i128(length))
+  left: Millis? = if room is some(length) { room_left(length, taken) } else { none }
+
+  var all = List<Clip>()
+  for index, item in items { all.push(fixed[index] else @build(item, left)) }
+  clips.sequence(all)
+}
+
+fn Assembler.build_if_fixed(edit self, expression: Expression) -> Clip? {
+  if @catalog.is_flexible(expression) { none } else { @build(expression, none) }
+}
+
+fn room_left(room: Millis, taken: i128) -> Millis {
+  if taken > room {
+    fail Misfit.overrun(Millis.of(taken) else fail Misfit.too_long, room)
+  }
+
+  Millis.of(i128(room) - taken) else fail Misfit.too_long
 }

@@ -55,3 +55,44 @@ test "a segment can't contain itself" {
   expect compiled("show main = a for 1ms segment a = main")
     == ":1:6: `main` contains itself: main -> a -> main"
 }
+
+test "music loops beneath a voice until it ends" {
+  expect compiled(`show main = overlay { voix, tapis looped }`)
+    == "0 voix 0..100, 0 tapis 0..40, 40 tapis 0..40, 80 tapis 0..20"
+  expect compiled(`show main = overlay { tapis looped from 30ms, voix for 20ms }`)
+    == "0 tapis 30..40, 0 voix 0..20, 10 tapis 0..10"
+}
+
+test "one flexible segment fits each place that it's used in" {
+  script = """
+    segment lit = tapis looped fade out 5ms
+    show main = sequence \{ lit for 10ms, silence for 5ms, lit for 50ms }
+    """
+  expect compiled(script) == "0 tapis 0..10, 15 tapis 0..40, 55 tapis 0..10"
+  expect compiled(script.replace("50ms", "4ms"))
+    == ":1:28: can't fade for 0:00.005 in something that lasts 0:00.004 (as used on line 2)"
+}
+
+test "a sequence's flexible item takes what the others leave" {
+  expect compiled(`show main = overlay { voix, sequence { silence tapis } }`)
+    == "0 voix 0..100, 60 tapis 0..40"
+  expect compiled(`show main = sequence { tapis looped, voix } for 100ms`) == "0 voix 0..100"
+  expect compiled(`show main = sequence { tapis looped, voix } for 99ms`)
+    == ":1:13: this sequence has to fit in 0:00.099, but needs at least 0:00.100"
+}
+
+test "flexible parts can't take their lengths from each other" {
+  expect compiled(`show main = overlay { voix looped, tapis looped }`)
+    .starts_with(":1:13: the lengths of these layers depend only on each other")
+  expect compiled(`show main = sequence { silence, tapis looped } for 1s`)
+    .starts_with(":1:13: the lengths of this sequence's flexible items depend only on each other")
+  expect compiled(`show main = overlay { voix looped, tapis looped } for 5ms`)
+    == "0 voix 0..5, 0 tapis 0..5"
+}
+
+test "a loop needs an end, and something to repeat" {
+  expect compiled("show main = tapis looped").starts_with(":1:19: nothing says when this ends")
+  expect compiled("show main = silence looped for 1s").starts_with(":1:13: nothing says when")
+  expect compiled("show main = tapis for 0s looped for 1s")
+    == ":1:26: can't loop something that lasts no time"
+}

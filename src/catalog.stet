@@ -1,10 +1,10 @@
 // A script's definitions by name. They may be written in any order.
 import graph
 import ./problem { Problem }
-import ./syntax { Definition, Name }
+import ./syntax { Definition, Expression, Name }
 
 // Every name that's played is defined, and each definition comes after those that it plays.
-pub type Catalog { pub readonly definitions: Map<Text, Definition> }
+pub type Catalog { pub readonly definitions: Map<Text, Definition>, flexible_names: Set<Text> }
 
 pub fn Catalog.new(definitions: [Definition]) -> Catalog {
   var by_name = Map<Text, Definition>()
@@ -17,7 +17,27 @@ pub fn Catalog.new(definitions: [Definition]) -> Catalog {
   }
 
   check_durations(definitions)
-  Catalog { definitions: Map.of(playing_order(by_name), name => (name, by_name[name])) }
+
+  var catalog = Catalog { definitions: Map(), flexible_names: Set() }
+  for name in playing_order(by_name) {
+    if catalog.is_flexible(by_name[name].body) { catalog.flexible_names.add(name) }
+    catalog.definitions[name] = by_name[name]
+  }
+
+  catalog
+}
+
+// Whether this has no length of its own, and takes one from where it's used.
+pub fn Catalog.is_flexible(self, expression: Expression) -> Bool {
+  match expression.form {
+    :recording(_) => false
+    :silence | :looped(_) => true
+    :named(name) => @flexible_names.has(name)
+    :sequence(items) => items.any(item => @is_flexible(item))
+    :overlay(layers) => layers.all(layer => @is_flexible(layer))
+    :excerpt(inner, trim) => trim.to is none and @is_flexible(inner)
+    :fade(inner, _, _) | :volume(inner, _) => @is_flexible(inner)
+  }
 }
 
 // If a file had two durations, one would be wrong, and an excerpt could run past its real end.

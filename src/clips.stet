@@ -31,6 +31,10 @@ pub type Misfit =
   | backward(from: Millis, to: Millis)
   | long_fade(fade: Millis, length: Millis)
   | empty_loop
+  | endless
+  | only_flexible_layers
+  | several_flexible_items
+  | overrun(needed: Millis, room: Millis)
   | too_long
 
 pub fn Misfit.message(self) -> Text {
@@ -40,6 +44,12 @@ pub fn Misfit.message(self) -> Text {
     :long_fade(fade, length) =>
       "can't fade for {clock(fade)} in something that lasts {clock(length)}"
     :empty_loop => "can't loop something that lasts no time"
+    :endless => "nothing says when this ends: add `for` and a time, or overlay it with something that does end"
+    :only_flexible_layers =>
+      "the lengths of these layers depend only on each other: one of them has to end by itself"
+    :several_flexible_items => "the lengths of this sequence's flexible items depend only on each other: all but one need `for` and a time"
+    :overrun(needed, room) =>
+      "this sequence has to fit in {clock(room)}, but needs at least {clock(needed)}"
     :too_long => "this is too long to count in exact milliseconds"
   }
 }
@@ -76,9 +86,8 @@ pub fn overlay(layers: [Clip]) -> Clip { mix(layers.map(clip => Part { at: 0, cl
 pub fn sequence(items: [Clip]) -> Clip {
   var parts = List<Part>(), end: Millis = 0
   for clip in items {
-    part = Part { at: end, clip }
-    end = part.end()
-    parts.push(part)
+    parts.push(Part { at: end, clip })
+    end = end_of(end, clip.length)
   }
 
   mix(parts)
@@ -86,8 +95,10 @@ pub fn sequence(items: [Clip]) -> Clip {
 
 fn mix(take parts: List<Part>) -> Clip {
   var length: Millis = 0
-  for part in parts { length = max(length, part.end()) }
+  for part in parts { length = max(length, end_of(part.at, part.clip.length)) }
   Clip { length, content: :mix(Frozen.of(parts)) }
 }
 
-fn Part.end(self) -> Millis { Millis.of(@at + @clip.length) else fail Misfit.too_long }
+pub fn end_of(start: Millis, length: Millis) -> Millis {
+  Millis.of(start + length) else fail Misfit.too_long
+}

@@ -7,8 +7,8 @@ import ./syntax { Definition, Expression, Form, Ramp, Script, Trim }
 import ./tokens { Kind, Token }
 
 const keywords: List<Text> = [
-  "recording", "segment", "show", "sequence", "overlay", "from", "to", "for", "fade", "volume",
-  "linear", "equal-power",
+  "recording", "segment", "show", "silence", "sequence", "overlay", "from", "to", "for", "looped",
+  "fade", "volume", "linear", "equal-power",
 ]
 
 type Parser { tokens: List<Token>, position: Size = 0 }
@@ -71,6 +71,8 @@ fn Parser.expression(edit self) -> Expression {
       :excerpt(edited, Trim { from, to: if @eat("to") { @millis() } else { none } })
     } else if @eat("to") or @eat("for") {
       :excerpt(edited, Trim { from: 0, to: @millis() })
+    } else if @eat("looped") {
+      :looped(edited)
     } else if @eat("fade") {
       :fade(edited, @direction(), @ramp())
     } else if @eat("volume") {
@@ -85,7 +87,9 @@ fn Parser.expression(edit self) -> Expression {
 
 fn Parser.operand(edit self) -> Expression {
   at = @peek().at
-  form: Form = if @eat("sequence") {
+  form: Form = if @eat("silence") {
+    :silence
+  } else if @eat("sequence") {
     :sequence(@group())
   } else if @eat("overlay") {
     :overlay(@group())

@@ -13,9 +13,11 @@ pub data Expression { at: Size, form: Form }
 pub type Form =
   | recording(Recording)
   | named(Text)
+  | silence
   | sequence(List<Expression>)
   | overlay(List<Expression>)
   | excerpt(Expression, Trim)
+  | looped(Expression)
   | fade(Expression, Direction, Ramp)
   | volume(Expression, Percent)
 
@@ -27,12 +29,12 @@ pub data Ramp { length: Millis, shape: Shape }
 // Adds the name of each recording and segment that this plays, and where that's written.
 pub fn Expression.add_played_names(self, edit names: List<Name>) {
   match @form {
-    :recording(_) => {}
+    :recording(_) | :silence => {}
     :named(name) => names.push(Name { at: @at, text: name })
     :sequence(members) | :overlay(members) => for member in members {
       member.add_played_names(edit names)
     }
-    :excerpt(inner, _) | :fade(inner, _, _) | :volume(inner, _) =>
+    :excerpt(inner, _) | :looped(inner) | :fade(inner, _, _) | :volume(inner, _) =>
       inner.add_played_names(edit names)
   }
 }

@@ -17,7 +17,7 @@ test "French typing" {
 }
 
 test "what isn't a token is refused" {
-  expect split("a \"b\n\"") fails Problem { at: 2, message: "this quote is never closed" }
-  expect split("a «") fails Problem { at: 2, message: "unexpected character `«`" }
-  expect split("\u{7}") fails Problem { at: 0, message: "unexpected character U+0007" }
+  expect split("a \"b\n\"") fails Problem { at: 2, message: "this quote is never closed", .. }
+  expect split("a «") fails Problem { at: 2, message: "unexpected character `«`", .. }
+  expect split("\u{7}") fails Problem { at: 0, message: "unexpected character U+0007", .. }
 }
