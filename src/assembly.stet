@@ -2,11 +2,11 @@
 // come up from the recordings, and go down to loops and silences as the room that they have to
 // fill.
 import ./catalog { Catalog }
-import ./clips { Clip, Misfit }
+import ./clips { Clip, Crossfade, Misfit }
 import ./curves { Fade }
 import ./millis { Millis }
 import ./problem { Problem }
-import ./syntax { Expression, Trim }
+import ./syntax { Expression, Item, Trim }
 
 // A flexible segment has a clip for each length that it's used at.
 type Assembler { catalog: read Catalog, built: Map<(Text, Millis?), Clip> = Map() }
@@ -27,9 +27,7 @@ pub fn assemble(catalog: Catalog, wanted: Str) -> Clip {
 // A flexible expression fills `room` exactly, and is rejected if there's none. No other is given
 // any.
 fn Assembler.build(edit self, expression: Expression, room: Millis?) -> Clip {
-  clip = @build_form(expression, room) catch Misfit(misfit) {
-    fail Problem { at: expression.at, message: misfit.message() }
-  }
+  clip = @build_form(expression, room) catch Misfit(misfit) { fail misfit.problem(expression.at) }
 
   if room is some(length) and clip.length != length {
     panic("a flexible part didn't fill its room")
@@ -82,17 +80,27 @@ fn Assembler.overlay(edit self, layers: [Expression], room: Millis?) -> Clip {
   clips.overlay(all)
 }
 
-// The one flexible item gets the room that the fixed ones leave.
-fn Assembler.sequence(edit self, items: [Expression], room: Millis?) -> Clip {
-  fixed = items.map(item => @build_if_fixed(item))
+// The one flexible item gets the room that the fixed ones leave, and what crossfades win back.
+fn Assembler.sequence(edit self, items: [Item], room: Millis?) -> Clip {
+  fixed = items.map(item => @build_if_fixed(item.expression))
   if fixed.count(clip => clip is none) > 1 { fail Misfit.several_flexible_items }
 
-  taken = fixed.filter_map(clip => clip?.length).sum(length => i128(length))
+  overlap = items.sum(item => i128(item.crossfade?.length else 0))
+  taken = fixed.sum(clip => i128(clip?.length else 0)) - overlap
   left: Millis? = if room is some(length) { room_left(length, taken) } else { none }
 
-  var all = List<Clip>()
-  for index, item in items { all.push(fixed[index] else @build(item, left)) }
-  clips.sequence(all)
+  var sequence = clips.Sequence()
+  for index, item in items {
+    clip = fixed[index] else @build(item.expression, left)
+    if item.crossfade is some(ramp) {
+      crossfade = Crossfade { length: ramp.length, shape: ramp.shape }
+      sequence.crossfade_to(clip, crossfade) catch misfit { fail misfit.problem(ramp.at) }
+    } else {
+      sequence.push(clip)
+    }
+  }
+
+  sequence.finish()
 }
 
 fn Assembler.build_if_fixed(edit self, expression: Expression) -> Clip? {

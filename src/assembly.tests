@@ -96,3 +96,17 @@ test "a loop needs an end, and something to repeat" {
   expect compiled("show main = tapis for 0s looped for 1s")
     == ":1:26: can't loop something that lasts no time"
 }
+
+test "a crossfade overlaps its neighbors, and can't be longer than either" {
+  expect compiled(`show main = sequence { voix crossfade 40ms tapis crossfade 10ms voix }`)
+    == "0 voix 0..100, 60 tapis 0..40, 90 voix 0..100"
+  expect compiled(`show main = sequence { voix crossfade 41ms tapis }`)
+    == ":1:39: can't fade for 0:00.041 in something that lasts 0:00.040"
+  expect compiled(`show main = sequence { tapis crossfade 41ms voix }`)
+    == ":1:40: can't fade for 0:00.041 in something that lasts 0:00.040"
+}
+
+test "a flexible item runs on beneath its crossfade" {
+  expect compiled(`show main = sequence { tapis looped, crossfade 10ms, voix } for 120ms`)
+    == "0 tapis 0..30, 20 voix 0..100"
+}

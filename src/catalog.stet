@@ -33,7 +33,7 @@ pub fn Catalog.is_flexible(self, expression: Expression) -> Bool {
     :recording(_) => false
     :silence | :looped(_) => true
     :named(name) => @flexible_names.has(name)
-    :sequence(items) => items.any(item => @is_flexible(item))
+    :sequence(items) => items.any(item => @is_flexible(item.expression))
     :overlay(layers) => layers.all(layer => @is_flexible(layer))
     :excerpt(inner, trim) => trim.to is none and @is_flexible(inner)
     :fade(inner, _, _) | :volume(inner, _) => @is_flexible(inner)

@@ -1,7 +1,8 @@
 // A clip is an edit in which every length is known. Clips share their parts, so a segment that's
 // used many times is only stored once.
-import ./curves { Effect }
+import ./curves { Effect, Fade, Shape }
 import ./millis { Millis, clock }
+import ./problem { Problem }
 
 pub data Recording { name: Text, file: Text, duration: Millis }
 
@@ -37,7 +38,9 @@ pub type Misfit =
   | overrun(needed: Millis, room: Millis)
   | too_long
 
-pub fn Misfit.message(self) -> Text {
+pub fn Misfit.problem(self, at: Size) -> Problem { Problem { at, message: @message() } }
+
+fn Misfit.message(self) -> Text {
   match self {
     :past_the_end(at, length) => "can't cut at {clock(at)} in something that lasts {clock(length)}"
     :backward(from, to) => "this excerpt ends at {clock(to)}, before it begins at {clock(from)}"
@@ -83,15 +86,34 @@ pub fn Clip.shaped(take self, effect: Effect) -> Clip {
 // Starts all the layers together, and lasts as long as the longest.
 pub fn overlay(layers: [Clip]) -> Clip { mix(layers.map(clip => Part { at: 0, clip })) }
 
-pub fn sequence(items: [Clip]) -> Clip {
-  var parts = List<Part>(), end: Millis = 0
-  for clip in items {
-    parts.push(Part { at: end, clip })
-    end = end_of(end, clip.length)
-  }
+pub data Crossfade { length: Millis, shape: Shape }
 
-  mix(parts)
+// Clips that play one after another, and the time at which the last ends.
+pub type Sequence { parts: List<Part> = [], end: Millis = 0 }
+
+pub fn Sequence.new() -> Sequence { Sequence {} }
+
+pub fn Sequence.push(edit self, take clip: Clip) {
+  at = @end
+  @end = end_of(at, clip.length)
+  @parts.push(Part { at, clip })
 }
+
+// Starts the clip early, and fades it in while the one before it fades out.
+pub fn Sequence.crossfade_to(edit self, take clip: Clip, crossfade: Crossfade) {
+  require not @parts.is_empty()
+
+  Crossfade { length, shape } = crossfade
+  edit previous = @parts[@parts.size - 1].clip
+  shorter = min(previous.length, clip.length)
+  if length > shorter { fail Misfit.long_fade(length, shorter) }
+
+  previous = previous.shaped(:fade(Fade { direction: :falling, shape, length }))
+  @end -= length
+  @push(clip.shaped(:fade(Fade { direction: :rising, shape, length })))
+}
+
+pub fn Sequence.finish(take self) -> Clip { mix(@parts) }
 
 fn mix(take parts: List<Part>) -> Clip {
   var length: Millis = 0

@@ -3,12 +3,12 @@ import ./clips { Recording }
 import ./curves { Direction, Percent, Shape }
 import ./millis { Millis }
 import ./problem { Problem }
-import ./syntax { Definition, Expression, Form, Ramp, Script, Trim }
+import ./syntax { Definition, Expression, Form, Item, Ramp, Script, Trim }
 import ./tokens { Kind, Token }
 
 const keywords: List<Text> = [
   "recording", "segment", "show", "silence", "sequence", "overlay", "from", "to", "for", "looped",
-  "fade", "volume", "linear", "equal-power",
+  "fade", "crossfade", "volume", "linear", "equal-power",
 ]
 
 type Parser { tokens: List<Token>, position: Size = 0 }
@@ -90,9 +90,11 @@ fn Parser.operand(edit self) -> Expression {
   form: Form = if @eat("silence") {
     :silence
   } else if @eat("sequence") {
-    :sequence(@group())
+    :sequence(@items())
   } else if @eat("overlay") {
-    :overlay(@group())
+    :overlay(@layers())
+  } else if @eat("crossfade") {
+    fail Problem { at, message: "a crossfade goes between two items of a sequence" }
   } else {
     :named(@name())
   }
@@ -101,13 +103,30 @@ fn Parser.operand(edit self) -> Expression {
 }
 
 // One or more expressions in braces, with or without commas.
-fn Parser.group(edit self) -> List<Expression> {
+fn Parser.layers(edit self) -> List<Expression> {
   @require_symbol("\{")
-  var members = List<Expression>()
+  var layers = List<Expression>()
   loop {
-    members.push(@expression())
+    layers.push(@expression())
     _ = @eat(",")
-    if @eat("}") { return members }
+    if @eat("}") { return layers }
+  }
+}
+
+// The same, except that a crossfade may come between any two.
+fn Parser.items(edit self) -> List<Item> {
+  @require_symbol("\{")
+  var items = List<Item>()
+  loop {
+    var crossfade: Ramp? = none
+    if not items.is_empty() and @eat("crossfade") {
+      crossfade = @ramp()
+      _ = @eat(",")
+    }
+
+    items.push(Item { crossfade, expression: @expression() })
+    _ = @eat(",")
+    if @eat("}") { return items }
   }
 }
 
@@ -120,12 +139,13 @@ fn Parser.direction(edit self) -> Direction {
 }
 
 fn Parser.ramp(edit self) -> Ramp {
+  at = @peek().at
   length = @millis()
   for shape in Shape.all {
-    if @eat(shape.label) { return Ramp { length, shape } }
+    if @eat(shape.label) { return Ramp { at, length, shape } }
   }
 
-  Ramp { length, shape: :linear }
+  Ramp { at, length, shape: :linear }
 }
 
 fn Parser.percent(edit self) -> Percent {

@@ -46,3 +46,16 @@ test "mistakes are reported where they are" {
   expect refusal("show a = b\nshow c = b") == ":2:6: a script has one show, and this one has `a`"
   expect refusal(`recording a = "" 1s`) == ":1:15: this file name is blank"
 }
+
+test "a crossfade needs an item on each side" {
+  expect body(`sequence { a crossfade 1s b }`)
+    is :sequence([Item { crossfade: none, .. }, Item { crossfade: some(_), .. }])
+  misplaced = each(
+    `sequence { crossfade 1s b }`,
+    `sequence { a crossfade 1s crossfade 1s b }`,
+    `overlay { a crossfade 1s b }`,
+  )
+  expect refusal("show s = {misplaced}")
+    .ends_with("a crossfade goes between two items of a sequence")
+  expect refusal(`show s = sequence { a crossfade 1s }`) == ":1:36: expected a name, but found `}`"
+}

@@ -5,6 +5,12 @@ fn tape(name: Str, duration: Millis) -> Clip {
   clips.whole(Recording { name, file: "{name}.wav", duration })
 }
 
+fn sequence(items: [Clip]) -> Clip {
+  var all = clips.Sequence()
+  for item in items { all.push(item) }
+  all.finish()
+}
+
 fn fade(direction: Direction, length: Millis) -> Effect {
   :fade(Fade { direction, shape: :linear, length })
 }
@@ -26,7 +32,7 @@ test "trims of trims add up" {
 }
 
 test "a trim of a sequence cuts the items at its edges, and drops those outside" {
-  all = clips.sequence([tape("a", 10), clips.silence(5), tape("b", 10), tape("c", 10)])
+  all = sequence([tape("a", 10), clips.silence(5), tape("b", 10), tape("c", 10)])
   expect summary(all.excerpt(8, 18)) == ["0 a 8..10", "7 b 0..3"]
   expect summary(all.excerpt(10, 25)) == ["5 b 0..10"]
   expect summary(all.excerpt(3, 3)).is_empty()
@@ -48,7 +54,7 @@ test "edits that don't fit are refused" {
   expect tape("a", 10).excerpt(6, 5) fails :backward(6, 5)
   expect tape("a", 10).shaped(fade(each(Direction.all), 11)) fails :long_fade(11, 10)
   expect tape("a", 0).looped(5) fails :empty_loop
-  expect clips.sequence([tape("a", max_millis), tape("b", 1)]) fails :too_long
+  expect sequence([tape("a", max_millis), tape("b", 1)]) fails :too_long
 }
 
 test "trimming through fades keeps the rest of each" {
@@ -72,4 +78,14 @@ test "a volume applies to its own layer alone" {
   entries = flatten(clips.overlay([tape("a", 10).shaped(:volume(25)), tape("b", 10)]))
   expect entries[0].curves == [curve(:volume(25), 0, 0, 10)]
   expect entries[1].curves.is_empty()
+}
+
+test "trimming through a crossfade keeps both of its halves in step" {
+  var pair = clips.Sequence()
+  pair.push(tape("a", 10))
+  pair.crossfade_to(tape("b", 10), clips.Crossfade { length: 4, shape: :linear })
+  trimmed = pair.finish().excerpt(7, 16)
+  expect summary(trimmed) == ["0 a 7..10", "0 b 1..10"]
+  expect flatten(trimmed)[0].curves == [curve(fade(:falling, 4), 0, 1, 3)]
+  expect flatten(trimmed)[1].curves == [curve(fade(:rising, 4), 0, 1, 3)]
 }

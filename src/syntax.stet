@@ -14,26 +14,28 @@ pub type Form =
   | recording(Recording)
   | named(Text)
   | silence
-  | sequence(List<Expression>)
+  | sequence(List<Item>)
   | overlay(List<Expression>)
   | excerpt(Expression, Trim)
   | looped(Expression)
   | fade(Expression, Direction, Ramp)
   | volume(Expression, Percent)
 
+// A sequence's first item has no crossfade.
+pub data Item { crossfade: Ramp?, expression: Expression }
+
 // With no `to`, the excerpt runs to the end of its source.
 pub data Trim { from: Millis, to: Millis? }
 
-pub data Ramp { length: Millis, shape: Shape }
+pub data Ramp { at: Size, length: Millis, shape: Shape }
 
 // Adds the name of each recording and segment that this plays, and where that's written.
 pub fn Expression.add_played_names(self, edit names: List<Name>) {
   match @form {
     :recording(_) | :silence => {}
     :named(name) => names.push(Name { at: @at, text: name })
-    :sequence(members) | :overlay(members) => for member in members {
-      member.add_played_names(edit names)
-    }
+    :sequence(items) => for item in items { item.expression.add_played_names(edit names) }
+    :overlay(layers) => for layer in layers { layer.add_played_names(edit names) }
     :excerpt(inner, _) | :looped(inner) | :fade(inner, _, _) | :volume(inner, _) =>
       inner.add_played_names(edit names)
   }
