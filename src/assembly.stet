@@ -4,19 +4,24 @@
 import ./catalog { Catalog }
 import ./clips { Clip, Crossfade, Misfit }
 import ./curves { Fade }
+import ./lengths { Lengths }
 import ./millis { Millis }
 import ./problem { Problem }
 import ./syntax { Expression, Item, Trim }
 
 // A flexible segment has a clip for each length that it's used at.
-type Assembler { catalog: read Catalog, built: Map<(Text, Millis?), Clip> = Map() }
+type Assembler {
+  catalog: read Catalog,
+  lengths: Lengths,
+  built: Map<(Text, Millis?), Clip> = Map(),
+}
 
 // Returns the clip of this name. All the definitions that have a length of their own are checked,
 // even those that it doesn't use.
 pub fn assemble(catalog: Catalog, wanted: Str) -> Clip {
   require catalog.definitions.has(wanted)
 
-  var assembler = Assembler { catalog }
+  var assembler = Assembler { catalog, lengths: Lengths(catalog) }
   for name, definition in catalog.definitions {
     if not catalog.is_flexible(definition.body) { _ = assembler.named(name, none) }
   }
@@ -47,8 +52,10 @@ fn Assembler.build_form(edit self, expression: Expression, room: Millis?) -> Cli
     :overlay(layers) => @overlay(layers, room)
     :excerpt(inner, trim) => @excerpt(inner, trim, room)
     :looped(body) => @build(body, none).looped(room else fail Misfit.endless)
-    :fade(inner, direction, ramp) =>
-      @build(inner, room).shaped(:fade(Fade { direction, shape: ramp.shape, length: ramp.length }))
+    :fade(inner, direction, ramp) => {
+      fade = Fade { direction, shape: ramp.shape, length: @lengths.evaluate(ramp.length) }
+      @build(inner, room).shaped(:fade(fade))
+    }
     :volume(inner, percent) => @build(inner, room).shaped(:volume(percent))
   }
 }
@@ -64,9 +71,17 @@ fn Assembler.named(edit self, name: Str, room: Millis?) -> Clip {
 
 // A flexible source is made just long enough to reach the excerpt's end.
 fn Assembler.excerpt(edit self, inner: Expression, trim: Trim, room: Millis?) -> Clip {
-  to: Millis? = if room is some(length) { clips.end_of(trim.from, length) } else { trim.to }
+  from = @lengths.evaluate(trim.from)
+  to: Millis? = if trim.to is some(end) {
+    @lengths.evaluate(end)
+  } else if room is some(length) {
+    clips.end_of(from, length)
+  } else {
+    none
+  }
+
   source = @build(inner, if @catalog.is_flexible(inner) { to } else { none })
-  source.excerpt(trim.from, to else source.length)
+  source.excerpt(from, to else source.length)
 }
 
 // The flexible layers last as long as the longest fixed one.
@@ -85,7 +100,9 @@ fn Assembler.sequence(edit self, items: [Item], room: Millis?) -> Clip {
   fixed = items.map(item => @build_if_fixed(item.expression))
   if fixed.count(clip => clip is none) > 1 { fail Misfit.several_flexible_items }
 
-  overlap = items.sum(item => i128(item.crossfade?.length else 0))
+  overlap = items.sum(
+    item => i128(if item.crossfade is some(ramp) { @lengths.evaluate(ramp.length) } else { 0 })
+  )
   taken = fixed.sum(clip => i128(clip?.length else 0)) - overlap
   left: Millis? = if room is some(length) { room_left(length, taken) } else { none }
 
@@ -93,8 +110,8 @@ fn Assembler.sequence(edit self, items: [Item], room: Millis?) -> Clip {
   for index, item in items {
     clip = fixed[index] else @build(item.expression, left)
     if item.crossfade is some(ramp) {
-      crossfade = Crossfade { length: ramp.length, shape: ramp.shape }
-      sequence.crossfade_to(clip, crossfade) catch misfit { fail misfit.problem(ramp.at) }
+      crossfade = Crossfade { length: @lengths.evaluate(ramp.length), shape: ramp.shape }
+      sequence.crossfade_to(clip, crossfade) catch misfit { fail misfit.problem(ramp.length.at) }
     } else {
       sequence.push(clip)
     }

@@ -110,3 +110,37 @@ test "a flexible item runs on beneath its crossfade" {
   expect compiled(`show main = sequence { tapis looped, crossfade 10ms, voix } for 120ms`)
     == "0 tapis 0..30, 20 voix 0..100"
 }
+
+test "a time can add and subtract lengths" {
+  expect compiled("show main = voix from length(voix)-5ms") == "0 voix 95..100"
+  expect compiled("show main = voix to 1ms - length(tapis) + length(voix)") == "0 voix 0..61"
+}
+
+test "a time that can't be worked out is rejected" {
+  expect compiled("show main = voix to 1ms - 2ms") == ":1:21: this time comes to less than zero"
+  expect compiled("show main = silence for 9007199254740991ms + 1ms")
+    == ":1:25: this is too long to count in exact milliseconds"
+  expect compiled("show main = voix to length(a)")
+    == ":1:28: there's no recording or segment named `a`"
+  expect compiled("show main = voix to length(a) segment a = silence")
+    == ":1:28: `a` has no length of its own"
+}
+
+test "segments whose lengths depend on each other are rejected, even if they aren't played" {
+  script = """
+    segment a = tapis looped for length(b)
+    segment b = voix looped for length(a)
+    show main = {each("a", "b", "voix")}
+    """
+  expect compiled(script) == ":1:37: these lengths depend on each other: b -> a -> b"
+  expect compiled(`show main = overlay { voix, tapis looped for length(main) }`)
+    == ":1:53: these lengths depend on each other: main -> main"
+}
+
+test "a part can use the length of its own segment, if it doesn't decide that length" {
+  expect compiled(`show main = overlay { voix, tapis for length(main) - 5ms } for 20ms`)
+    == "0 voix 0..20, 0 tapis 0..15"
+  expect compiled(
+    `show main = overlay { voix, sequence { silence for length(main) - 5ms, tapis looped } }`
+  ) == "0 voix 0..100, 95 tapis 0..5"
+}

@@ -74,7 +74,7 @@ fn playing_order(by_name: Map<Text, Definition>) -> List<Text> {
   }
 }
 
-fn undefined(name: Name) -> Problem {
+pub fn undefined(name: Name) -> Problem {
   Problem { at: name.at, message: "there's no recording or segment named `{name.text}`" }
 }
 

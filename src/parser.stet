@@ -3,12 +3,12 @@ import ./clips { Recording }
 import ./curves { Direction, Percent, Shape }
 import ./millis { Millis }
 import ./problem { Problem }
-import ./syntax { Definition, Expression, Form, Item, Ramp, Script, Trim }
+import ./syntax { Amount, Definition, Expression, Form, Item, Name, Ramp, Script, Term, Time, Trim }
 import ./tokens { Kind, Token }
 
 const keywords: List<Text> = [
   "recording", "segment", "show", "silence", "sequence", "overlay", "from", "to", "for", "looped",
-  "fade", "crossfade", "volume", "linear", "equal-power",
+  "fade", "crossfade", "volume", "length", "linear", "equal-power",
 ]
 
 type Parser { tokens: List<Token>, position: Size = 0 }
@@ -41,8 +41,7 @@ pub fn parse(text: Str) -> Script {
 
 // NAME = "FILE" DURATION
 fn Parser.recording(edit self) -> Definition {
-  at = @peek().at
-  name = @name()
+  Name { at, text: name } = @name()
   @require_symbol("=")
   file = @take_token(:quoted, "a file name in quotes")
   if file.text.is_blank() {
@@ -55,8 +54,7 @@ fn Parser.recording(edit self) -> Definition {
 
 // NAME = EXPRESSION
 fn Parser.segment(edit self) -> Definition {
-  at = @peek().at
-  name = @name()
+  Name { at, text: name } = @name()
   @require_symbol("=")
   Definition { at, name, body: @expression() }
 }
@@ -67,10 +65,10 @@ fn Parser.expression(edit self) -> Expression {
   loop {
     at = @peek().at
     form: Form = if @eat("from") {
-      from = @millis()
-      :excerpt(edited, Trim { from, to: if @eat("to") { @millis() } else { none } })
+      from = @time()
+      :excerpt(edited, Trim { from, to: if @eat("to") { @time() } else { none } })
     } else if @eat("to") or @eat("for") {
-      :excerpt(edited, Trim { from: 0, to: @millis() })
+      :excerpt(edited, Trim { from: Time { at, terms: [] }, to: @time() })
     } else if @eat("looped") {
       :looped(edited)
     } else if @eat("fade") {
@@ -96,7 +94,7 @@ fn Parser.operand(edit self) -> Expression {
   } else if @eat("crossfade") {
     fail Problem { at, message: "a crossfade goes between two items of a sequence" }
   } else {
-    :named(@name())
+    :named(@name().text)
   }
 
   Expression { at, form }
@@ -139,13 +137,12 @@ fn Parser.direction(edit self) -> Direction {
 }
 
 fn Parser.ramp(edit self) -> Ramp {
-  at = @peek().at
-  length = @millis()
+  length = @time()
   for shape in Shape.all {
-    if @eat(shape.label) { return Ramp { at, length, shape } }
+    if @eat(shape.label) { return Ramp { length, shape } }
   }
 
-  Ramp { at, length, shape: :linear }
+  Ramp { length, shape: :linear }
 }
 
 fn Parser.percent(edit self) -> Percent {
@@ -155,18 +152,36 @@ fn Parser.percent(edit self) -> Percent {
   Percent.of(number) else panic("a number token begins with a digit")
 }
 
+fn Parser.time(edit self) -> Time {
+  var time = Time { at: @peek().at, terms: [] }, is_subtracted = false
+  loop {
+    time.terms.push(Term { is_subtracted, amount: @amount() })
+    is_subtracted = @eat("-")
+    if not is_subtracted and not @eat("+") { return time }
+  }
+}
+
+fn Parser.amount(edit self) -> Amount {
+  if not @eat("length") { return :millis(@millis()) }
+
+  @require_symbol("(")
+  name = @name()
+  @require_symbol(")")
+  :length_of(name)
+}
+
 fn Parser.millis(edit self) -> Millis {
   token = @take_token(:number, "a time")
   millis.parse(token.text) catch bad { fail Problem { at: token.at, message: bad.message } }
 }
 
-fn Parser.name(edit self) -> Text {
+fn Parser.name(edit self) -> Name {
   token = @take_token(:word, "a name")
   if keywords.has(token.text) {
     fail Problem { at: token.at, message: "expected a name, but `{token.text}` is a keyword" }
   }
 
-  token.text
+  Name { at: token.at, text: token.text }
 }
 
 // Nothing consumes the `end` token, so there's always one to look at.

@@ -1,5 +1,13 @@
 fn body(text: Str) -> Form { parse("segment s = {text}").definitions[0].body.form }
 
+// Returns the terms of the excerpt's two ends.
+fn ends(text: Str) -> (List<Term>, List<Term>?) {
+  :excerpt(_, trim) = body(text) else panic("not an excerpt")
+  (trim.from.terms, trim.to?.terms)
+}
+
+fn just(time: Millis) -> List<Term> { [Term { is_subtracted: false, amount: :millis(time) }] }
+
 fn refusal(text: Str) -> Text {
   _ = parse(text) catch problem { return problem.report("", text) }
   "accepted"
@@ -14,9 +22,9 @@ test "definitions" {
 }
 
 test "each edit" {
-  expect body("a from 1s to 2s") is :excerpt(_, Trim { from: 1000, to: some(2000) })
-  expect body("a from 1s") is :excerpt(_, Trim { from: 1000, to: none })
-  expect body(each("a to 2s", "a for 2s")) is :excerpt(_, Trim { from: 0, to: some(2000) })
+  expect ends("a from 1s to 2s") == (just(1000), just(2000))
+  expect ends("a from 1s") == (just(1000), none)
+  expect ends(each("a to 2s", "a for 2s")) == ([], just(2000))
   expect body("a fade in 1s") is :fade(_, :rising, Ramp { shape: :linear, .. })
   expect body("a fade out 1s equal-power") is :fade(_, :falling, Ramp { shape: :equal_power, .. })
   expect body("a volume 25%") is :volume(_, 25)

@@ -25,9 +25,16 @@ pub type Form =
 pub data Item { crossfade: Ramp?, expression: Expression }
 
 // With no `to`, the excerpt runs to the end of its source.
-pub data Trim { from: Millis, to: Millis? }
+pub data Trim { from: Time, to: Time? }
 
-pub data Ramp { at: Size, length: Millis, shape: Shape }
+pub data Ramp { length: Time, shape: Shape }
+
+// A sum such as `length(voix) - 2s`. With no terms, it's zero.
+pub data Time { at: Size, terms: List<Term> }
+
+pub data Term { is_subtracted: Bool, amount: Amount }
+
+pub type Amount = millis(Millis) | length_of(Name)
 
 // Adds the name of each recording and segment that this plays, and where that's written.
 pub fn Expression.add_played_names(self, edit names: List<Name>) {

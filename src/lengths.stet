@@ -1,0 +1,104 @@
+// Works out times such as `length(voix) + 2s`. Measuring a segment looks only at what decides its
+// length, so any other part of it may refer to that length without making a cycle.
+import ./catalog { Catalog }
+import ./clips { Misfit }
+import ./millis { Millis }
+import ./problem { Problem }
+import ./syntax { Expression, Item, Name, Time, Trim }
+
+pub type Lengths {
+  catalog: read Catalog,
+  known: Map<Text, Millis> = Map(),
+  waiting: List<Text> = [],  // The segments being measured, each of which needs the next.
+}
+
+pub fn Lengths.new(catalog: read Catalog) -> Lengths { Lengths { catalog } }
+
+pub fn Lengths.evaluate(edit self, time: Time) -> Millis {
+  var total: i128 = 0
+  for term in time.terms {
+    amount = match term.amount {
+      :millis(count) => count
+      :length_of(name) => @length_of(name)
+    }
+
+    if term.is_subtracted { total -= amount } else { total += amount }
+  }
+
+  if total < 0 {
+    fail Problem { at: time.at, message: "this time comes to less than zero" }
+  }
+
+  Millis.of(total) else fail Misfit.too_long.problem(time.at)
+}
+
+fn Lengths.length_of(edit self, name: Name) -> Millis {
+  if @known.get(name.text) is some(earlier) { return earlier }
+
+  definition = @catalog.definitions.get(name.text) else fail catalog.undefined(name)
+  if @catalog.is_flexible(definition.body) {
+    fail Problem { at: name.at, message: "`{name.text}` has no length of its own" }
+  }
+
+  if @waiting.find(name.text) is some(first) {
+    cycle = catalog.cycle_text(@waiting[first..])
+    fail Problem { at: name.at, message: "these lengths depend on each other: {cycle}" }
+  }
+
+  @waiting.push(name.text)
+  length = @measure(definition.body)
+  _ = @waiting.pop()
+  @known[name.text] = length
+  length
+}
+
+fn Lengths.measure(edit self, expression: Expression) -> Millis {
+  @measure_form(expression) catch Misfit(misfit) { fail misfit.problem(expression.at) }
+}
+
+fn Lengths.measure_form(edit self, expression: Expression) -> Millis {
+  match expression.form {
+    :recording(recording) => recording.duration
+    :named(text) => @length_of(Name { at: expression.at, text })
+    :silence | :looped(_) => panic("what's flexible is never measured")
+    :sequence(items) => @measure_sequence(items)
+    :overlay(layers) => @measure_overlay(layers)
+    :excerpt(inner, trim) => @measure_excerpt(inner, trim)
+    :fade(inner, _, _) | :volume(inner, _) => @measure(inner)
+  }
+}
+
+fn Lengths.measure_sequence(edit self, items: [Item]) -> Millis {
+  var end: Millis = 0
+  for item in items {
+    if item.crossfade is some(ramp) {
+      overlap = @evaluate(ramp.length)
+      if overlap > end { fail Misfit.long_fade(overlap, end).problem(ramp.length.at) }
+      end -= overlap
+    }
+
+    end = clips.end_of(end, @measure(item.expression))
+  }
+
+  end
+}
+
+fn Lengths.measure_overlay(edit self, layers: [Expression]) -> Millis {
+  var longest: Millis = 0
+  for layer in layers {
+    if not @catalog.is_flexible(layer) { longest = max(longest, @measure(layer)) }
+  }
+
+  longest
+}
+
+fn Lengths.measure_excerpt(edit self, inner: Expression, trim: Trim) -> Millis {
+  from = @evaluate(trim.from)
+  if trim.to is some(end) {
+    to = @evaluate(end)
+    Millis.of(to - from) else fail Misfit.backward(from, to)
+  } else {
+    length = @measure(inner)
+    Millis.of(length - from) else fail Misfit.past_the_end(from, length)
+  }
+}
