@@ -1,4 +1,4 @@
-// playout [SCRIPT]
+// playout [--json] [--segment NAME] [SCRIPT]
 //
 // Only this module reads or writes anything. It prints nothing on standard output unless the whole
 // script compiles.
@@ -6,6 +6,7 @@ import cli
 import io
 import system
 import ./compiler { NothingToPlay }
+import ./json_list
 import ./problem { Problem }
 import ./text_list
 
@@ -17,6 +18,7 @@ const exit_output_lost: u8 = 3
 data Options {
   script: cli.File?,  // the script, or standard input if there's none
   segment: Text?,     // compile this segment in place of the show
+  json: Bool,         // write JSON in place of a table
 }
 
 Options is cli.Cli { script as "SCRIPT", segment as "-s --segment NAME" }
@@ -47,7 +49,8 @@ fn main() -> u8 {
     })
   }
 
-  io.write_stdout(text_list.render(playout)) catch e {
+  list = if options.json { json_list.render(playout) } else { text_list.render(playout) }
+  io.write_stdout(list) catch e {
     return report(exit_output_lost, "playout: the list is incomplete: {e}")
   }
 

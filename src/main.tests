@@ -33,6 +33,16 @@ test "the show is listed, from a file or standard input" with scenarios {
   })
 }
 
+test "the list as JSON" with scenarios {
+  stdout = `{"name":"matin","length_ms":20000,"excerpts":[`
+    + `{"start_ms":0,"length_ms":20000,"recording":"voix","file":"voix/édito.wav",`
+    + `"offset_ms":11000,"curves":[{"type":"volume","start_ms":0,"length_ms":20000,"percent":80},`
+    + `{"type":"fade","start_ms":0,"length_ms":2000,"shape":"linear",`
+    + `"from":1000,"to":3000,"out_of":3000}]}]}`
+    + "\n"
+  with_tool(() => { expect run_command("in --json") == CommandResult { stdout } })
+}
+
 test "a segment can be listed alone" with scenarios {
   with_tool(() => {
     expect run_command("in --segment édito").stdout.starts_with("édito lasts 0:50.000\n")
