@@ -44,7 +44,7 @@ fn Assembler.build(edit self, expression: Expression, room: Millis?) -> Clip {
 fn Assembler.build_form(edit self, expression: Expression, room: Millis?) -> Clip {
   match expression.form {
     :recording(recording) => clips.whole(recording)
-    :named(name) => @named(name, room) catch problem {
+    :named(name) => @named(name, room) catch Problem(problem) {
       fail Problem { ..problem, used_at: expression.at }
     }
     :silence => clips.silence(room else fail Misfit.endless)

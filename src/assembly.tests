@@ -6,7 +6,7 @@ const recordings = `recording voix = "v.wav" 100ms recording tapis = "t.wav" 40m
 // Compiles `main`, and gives each entry as "START NAME OFFSET..END_OFFSET", or else the problem.
 fn compiled(segments: Str) -> Text {
   text = "{segments}\n{recordings}"
-  clip = assemble(Catalog(parser.parse(text).definitions), "main") catch problem {
+  clip = assemble(Catalog(parser.parse(text).definitions), "main") catch Problem(problem) {
     return problem.report("", text)
   }
 

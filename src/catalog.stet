@@ -19,7 +19,11 @@ pub fn Catalog.new(definitions: [Definition]) -> Catalog {
   check_durations(definitions)
 
   var catalog = Catalog { definitions: Map(), flexible_names: Set() }
+  var depths = Map<Text, Int>()
   for name in playing_order(by_name) {
+    depths[name] = depth(by_name[name].body, depths)
+    if depths[name] > syntax.max_nesting { fail TooDeep {} }
+
     if catalog.is_flexible(by_name[name].body) { catalog.flexible_names.add(name) }
     catalog.definitions[name] = by_name[name]
   }
@@ -38,6 +42,20 @@ pub fn Catalog.is_flexible(self, expression: Expression) -> Bool {
     :excerpt(inner, trim) => trim.to is none and @is_flexible(inner)
     :fade(inner, _, _) | :volume(inner, _) => @is_flexible(inner)
   }
+}
+
+// Counts the levels of an expression, including those inside the segments that it plays.
+fn depth(expression: Expression, depths: Map<Text, Int>) -> Int {
+  below = match expression.form {
+    :recording(_) | :silence => 0
+    :named(name) => depths[name]
+    :sequence(items) => items.map(item => depth(item.expression, depths)).max() else 0
+    :overlay(layers) => layers.map(layer => depth(layer, depths)).max() else 0
+    :excerpt(inner, _) | :looped(inner) | :fade(inner, _, _) | :volume(inner, _) =>
+      depth(inner, depths)
+  }
+
+  below + 1
 }
 
 // If a file had two durations, one would be wrong, and an excerpt could run past its real end.

@@ -53,6 +53,8 @@ fn Lengths.length_of(edit self, name: Name) -> Millis {
 }
 
 fn Lengths.measure(edit self, expression: Expression) -> Millis {
+  max_depth syntax.max_nesting
+
   @measure_form(expression) catch Misfit(misfit) { fail misfit.problem(expression.at) }
 }
 

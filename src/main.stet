@@ -8,6 +8,7 @@ import system
 import ./compiler { NothingToPlay }
 import ./json_list
 import ./problem { Problem }
+import ./syntax { max_nesting }
 import ./text_list
 
 const exit_rejected: u8 = 1
@@ -44,6 +45,7 @@ fn main() -> u8 {
   playout = compiler.compile(text, options.segment) catch e {
     return report(exit_rejected, match e {
       Problem(problem) => problem.report(source, text)
+      TooDeep(_) => "{source}: the script nests more than {max_nesting.with_commas()} levels deep"
       NothingToPlay(:no_show) => "{source}: there's no show, so define one or use --segment"
       NothingToPlay(:no_segment(name)) => "{source}: there's no segment named `{name}`"
     })

@@ -61,6 +61,8 @@ fn Parser.segment(edit self) -> Definition {
 
 // Something to play, and then its edits, each of which applies to all that's before it.
 fn Parser.expression(edit self) -> Expression {
+  max_depth syntax.max_nesting
+
   var edited = @operand()
   loop {
     at = @peek().at

@@ -9,7 +9,7 @@ fn ends(text: Str) -> (List<Term>, List<Term>?) {
 fn just(time: Millis) -> List<Term> { [Term { is_subtracted: false, amount: :millis(time) }] }
 
 fn refusal(text: Str) -> Text {
-  _ = parse(text) catch problem { return problem.report("", text) }
+  _ = parse(text) catch Problem(problem) { return problem.report("", text) }
   "accepted"
 }
 

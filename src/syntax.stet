@@ -3,6 +3,10 @@ import ./clips { Recording }
 import ./curves { Direction, Percent, Shape }
 import ./millis { Millis }
 
+// How deep edits, groups and names may nest. Deeper ones fail with TooDeep, before they can use up
+// the stack.
+pub const max_nesting = 4000
+
 pub data Script { definitions: List<Definition>, show: Text? }
 
 // A recording, a segment or the show.
@@ -38,6 +42,8 @@ pub type Amount = millis(Millis) | length_of(Name)
 
 // Adds the name of each recording and segment that this plays, and where that's written.
 pub fn Expression.add_played_names(self, edit names: List<Name>) {
+  max_depth max_nesting
+
   match @form {
     :recording(_) | :silence => {}
     :named(name) => names.push(Name { at: @at, text: name })
