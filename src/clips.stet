@@ -1,6 +1,7 @@
 // A clip is an edit in which every length is known. Clips share their parts, so a segment that's
 // used many times is only stored once.
 import ./curves { Effect, Fade, Shape }
+import ./meaning { heard }
 import ./millis { Millis, clock }
 import ./problem { Problem }
 
@@ -67,6 +68,11 @@ pub fn Clip.excerpt(take self, from: Millis, to: Millis) -> Clip {
   claim succeeds == (from <= to <= old @length)
   claim if succeeds { result.length == to - from }
 
+  // What's kept sounds as it did, so a fade that's cut through keeps the rest of its curve.
+  claim if succeeds {
+    every at in 0..to - from { heard(result, at, []) == heard(old self, from + at, []) }
+  }
+
   if max(from, to) > @length { fail Misfit.past_the_end(max(from, to), @length) }
   if from > to { fail Misfit.backward(from, to) }
   Clip { length: to - from, content: :excerpt(Frozen.of(self), from) }
@@ -74,6 +80,14 @@ pub fn Clip.excerpt(take self, from: Millis, to: Millis) -> Clip {
 
 // Repeats the clip for `length`, cutting the last repeat short if it has to.
 pub fn Clip.looped(take self, length: Millis) -> Clip {
+  claim succeeds == (old @length > 0)
+  claim if succeeds { result.length == length }
+  claim if succeeds {
+    every at in 0..length {
+      heard(result, at, []) == heard(old self, at % old @length, [])
+    }
+  }
+
   if @length == 0 { fail Misfit.empty_loop }
   Clip { length, content: :looped(Frozen.of(self)) }
 }
@@ -84,7 +98,18 @@ pub fn Clip.shaped(take self, effect: Effect) -> Clip {
 }
 
 // Starts all the layers together, and lasts as long as the longest.
-pub fn overlay(layers: [Clip]) -> Clip { mix(layers.map(clip => Part { at: 0, clip })) }
+pub fn overlay(layers: [Clip]) -> Clip {
+  claim succeeds
+  claim if succeeds {
+    every layer in layers { layer.length <= result.length }
+  }
+
+  claim if succeeds {
+    result.length == 0 or any layer in layers { layer.length == result.length }
+  }
+
+  mix(layers.map(clip => Part { at: 0, clip }))
+}
 
 pub data Crossfade { length: Millis, shape: Shape }
 

@@ -13,6 +13,10 @@ pub type Entry {
 }
   // No excerpt reaches outside its recording.
   claim @window.offset + @window.length <= @source.duration
+  // No curve reaches outside its excerpt.
+  claim every curve in @curves {
+    @window.start <= curve.window.start and curve.window.end() <= @window.end()
+  }
 
 // Returns all that a playout system plays at this time, given these entries.
 pub spec fn played(entries: [Entry], time: Int) -> [Sound] {
@@ -46,6 +50,7 @@ pub fn flatten(clip: Clip) -> List<Entry> {
   // At every millisecond, the list plays just what the clip describes, at the same point of each
   // fade.
   claim every time: Int { is_permutation(played(result, time), heard(clip, time, [])) }
+
   claim every i in 1..result.size { result[i - 1].window.start <= result[i].window.start }
 
   var entries = List<Entry>()
