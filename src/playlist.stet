@@ -58,7 +58,6 @@ pub fn flatten(clip: Clip) -> List<Entry> {
     add_entries(edit entries, clip, Window { start: 0, offset: 0, length: clip.length }, [])
   }
 
-  prove every time: Int { played(entries, time) == heard(clip, time, []) }
   spec unsorted = entries
   entries.sort_by_int(entry => entry.window.start)
   prove every time: Int {
@@ -153,6 +152,7 @@ proof fn order_is_not_heard(a: [Entry], b: [Entry], time: Int) {
   require is_permutation(a, b)
   claim is_permutation(played(a, time), played(b, time))
 
+  // How often a sound is played is a sum over the entries, and a sum ignores their order.
   prove every sound: Sound {
     played(a, time).count_of(sound) == played(b, time).count_of(sound)
   } by {
