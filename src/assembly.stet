@@ -2,12 +2,13 @@
 // come up from the recordings, and go down to loops and silences as the room that they have to
 // fill.
 import ./catalog { Catalog }
-import ./clips { Clip, Crossfade, Misfit }
+import ./clips { Clip, Crossfade }
 import ./curves { Fade }
 import ./lengths { Lengths }
 import ./millis { Millis }
 import ./problem { Problem }
 import ./syntax { Expression, Item, Trim }
+import ./misfit { Misfit }
 
 // A flexible segment has a clip for each length that it's used at.
 type Assembler {

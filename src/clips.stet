@@ -3,7 +3,7 @@
 import ./curves { Effect, Fade, Shape }
 import ./meaning { heard }
 import ./millis { Millis, clock }
-import ./problem { Problem }
+import ./misfit { Misfit }
 
 pub data Recording { name: Text, file: Text, duration: Millis }
 
@@ -26,37 +26,6 @@ pub type Content =
   | mix(Frozen<List<Part>>)  // A sequence, an overlay or, with no parts, a silence.
 
 pub data Part { at: Millis, clip: Clip }
-
-// An edit that can't be made.
-pub type Misfit =
-  | past_the_end(at: Millis, length: Millis)
-  | backward(from: Millis, to: Millis)
-  | long_fade(fade: Millis, length: Millis)
-  | empty_loop
-  | endless
-  | only_flexible_layers
-  | several_flexible_items
-  | overrun(needed: Millis, room: Millis)
-  | too_long
-
-pub fn Misfit.problem(self, at: Size) -> Problem { Problem { at, message: @message() } }
-
-fn Misfit.message(self) -> Text {
-  match self {
-    :past_the_end(at, length) => "can't cut at {clock(at)} in something that lasts {clock(length)}"
-    :backward(from, to) => "this excerpt ends at {clock(to)}, before it begins at {clock(from)}"
-    :long_fade(fade, length) =>
-      "can't fade for {clock(fade)} in something that lasts {clock(length)}"
-    :empty_loop => "can't loop something that lasts no time"
-    :endless => "nothing says when this ends: add `for` and a time, or overlay it with something that does end"
-    :only_flexible_layers =>
-      "the lengths of these layers depend only on each other: one of them has to end by itself"
-    :several_flexible_items => "the lengths of this sequence's flexible items depend only on each other: all but one need `for` and a time"
-    :overrun(needed, room) =>
-      "this sequence has to fit in {clock(room)}, but needs at least {clock(needed)}"
-    :too_long => "this is too long to count in exact milliseconds"
-  }
-}
 
 pub fn whole(take recording: Recording) -> Clip {
   Clip { length: recording.duration, content: :recording(Frozen.of(recording)) }
@@ -94,6 +63,7 @@ pub fn Clip.looped(take self, length: Millis) -> Clip {
 
 pub fn Clip.shaped(take self, effect: Effect) -> Clip {
   if effect is :fade(fade) and fade.length > @length { fail Misfit.long_fade(fade.length, @length) }
+
   Clip { length: @length, content: :shaped(Frozen.of(self), effect) }
 }
 

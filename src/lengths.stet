@@ -1,10 +1,11 @@
 // Works out times such as `length(voix) + 2s`. Measuring a segment looks only at what decides its
 // length, so any other part of it may refer to that length without making a cycle.
 import ./catalog { Catalog }
-import ./clips { Misfit }
+import ./clips
 import ./millis { Millis }
 import ./problem { Problem }
 import ./syntax { Expression, Item, Name, Time, Trim }
+import ./misfit { Misfit }
 
 pub type Lengths {
   catalog: read Catalog,
@@ -76,6 +77,7 @@ fn Lengths.measure_sequence(edit self, items: [Item]) -> Millis {
     if item.crossfade is some(ramp) {
       overlap = @evaluate(ramp.length)
       if overlap > end { fail Misfit.long_fade(overlap, end).problem(ramp.length.at) }
+
       end -= overlap
     }
 
