@@ -52,7 +52,7 @@ fn main() -> u8 {
   }
 
   list = if options.json { json_list.render(playout) } else { text_list.render(playout) }
-  io.write_stdout(list) catch e {
+  io.with_stdout(add => add(list)) catch e {
     return report(exit_output_lost, "playout: the list is incomplete: {e}")
   }
 

@@ -62,10 +62,10 @@ test "each way to be refused" with scenarios {
   })
 }
 
-test "lost output is reported" with scenarios {
+test "a reader that goes away ends the tool with 141" with scenarios {
   with_tool(() => {
     process = start_command("in")
     process.close_output()
-    expect process.wait_for_exit(1m) == 3
+    expect process.wait_for_exit(1m) == 141
   })
 }

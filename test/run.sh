@@ -27,6 +27,11 @@ expect_exit 1 "$PROGRAM" bad
 expect_text err "bad:1:41: can't cut at 0:06.000"
 [ ! -s out ]
 
+if [ -w /dev/full ]; then
+  expect_exit 3 sh -c '"$PROGRAM" in > /dev/full'
+  expect_text err 'the list is incomplete'
+fi
+
 expect_exit 2 "$PROGRAM" missing
 expect_text err 'no such file or folder'
 
