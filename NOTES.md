@@ -17,3 +17,23 @@
 4. Music that loops beneath a voice has no gaps, and stops just when the voice does.
 5. No time is ever rounded.
 6. Segments whose lengths depend only on each other are rejected. No length is guessed.
+
+## Other rules
+- Only a script's first mistake is reported.
+- Every segment with a length of its own is checked, even if the show doesn't use it. A flexible one
+  is checked at each length that it's used at.
+- A segment can't contain itself, even in a part that's trimmed away.
+- A part can use the `length` of the segment that it's in, as long as it doesn't decide that length.
+- Something flexible can't be looped or have its `length` taken.
+- A crossfade can't be longer than either neighbor, and fades only those two. Fades may overlap, and
+  then they multiply.
+- Something that lasts no time is allowed and adds no excerpt, but can't be looped.
+- An excerpt at `volume 0%` is still listed, and a volume may be over 100%.
+- Excerpts that start together are listed in the order that they were written in. Adjacent excerpts
+  are never merged.
+- A file name is passed on as it's written. Two recordings that spell it the same way must declare
+  the same duration.
+- Keywords can't be names, including `silence`, `sequence` and `volume`.
+- A time is at most 2^53 − 1 ms, which any JSON reader keeps exact. Edits, groups and names may nest
+  4,000 levels deep, so that the stack can't run out.
+- The list has no limit, but is built in memory, at about 600 bytes for an excerpt with one curve.

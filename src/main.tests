@@ -33,6 +33,15 @@ test "the show is listed, from a file or standard input" with scenarios {
   })
 }
 
+const example: [u8] = embed "../examples/matinale.radio"
+const example_list: [u8] = embed "../examples/matinale.txt"
+
+test "the example in README.md" with scenarios {
+  with_tool(() => {
+    expect run_command("", input: example) == CommandResult { stdout: example_list.utf8_lossy() }
+  })
+}
+
 test "the list as JSON" with scenarios {
   stdout = `{"name":"matin","length_ms":20000,"excerpts":[`
     + `{"start_ms":0,"length_ms":20000,"recording":"voix","file":"voix/édito.wav",`
