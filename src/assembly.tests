@@ -73,6 +73,10 @@ test "one flexible segment fits each place that it's used in" {
     == ":1:28: can't fade for 0:00.005 in something that lasts 0:00.004 (as used on line 2)"
 }
 
+test "a flexible segment is only checked where it's used" {
+  expect compiled("segment a = tapis for 0s looped show main = voix") == "0 voix 0..100"
+}
+
 test "a sequence's flexible item takes what the others leave" {
   expect compiled(`show main = overlay { voix, sequence { silence tapis } }`)
     == "0 voix 0..100, 60 tapis 0..40"

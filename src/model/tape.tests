@@ -1,0 +1,144 @@
+// A model that splices tape: it makes every millisecond of each segment, and cuts and joins those.
+// It follows README.md, and calls none of the compiler's code.
+import ./scripts { Amount, Edit, Item, Ramp, Script, Time }
+
+// What's heard in each millisecond.
+pub type Tape = List<List<Sound>>
+
+// The innermost gain is first.
+pub data Sound { file: Text, offset: Int, gains: List<Gain> = [] }
+
+// A fade's level is the one at the start of the millisecond.
+pub type Gain = volume(percent: Int) | fade(shape: Text, level: Int, out_of: Int)
+
+pub data Studio { script: Script }
+
+pub fn Studio.is_flexible(self, part: Edit) -> Bool {
+  match part {
+    :recording(_) | :cut(_, _, _) | :first(_, _) => false
+    :silence | :looped(_) => true
+    :named(index) => @is_flexible(@script.segments[index])
+    :skip(inner, _) | :fade_in(inner, _) | :fade_out(inner, _) | :volume(inner, _) =>
+      @is_flexible(inner)
+    :overlay(layers) => layers.all(layer => @is_flexible(layer))
+    :sequence(items) => items.any(item => @is_flexible(item.part))
+  }
+}
+
+// Returns none if the part should be rejected. Only a flexible one uses `room`.
+pub fn Studio.splice(self, part: Edit, room: Int?) -> Tape? {
+  match part {
+    :recording(duration) =>
+      List<List<Sound>>.filled_by(duration, offset => [Sound { file: "{duration}.wav", offset }])
+    :named(index) => @splice(@script.segments[index], room)
+    :silence => List.filled(try room, List<Sound>())
+    :looped(inner) => {
+      body = try @splice(inner, none)
+      if body.is_empty() { return none }
+      List.filled_by(try room, at => body[at % body.size])
+    }
+    :skip(inner, time) => {
+      from = try @time(time)
+      tape = try @splice(inner, room.map(length => from + length))
+      cut(tape, from, tape.size)
+    }
+    :cut(inner, from, to) => @excerpt(inner, try @time(from), try @time(to))
+    :first(inner, length) => @excerpt(inner, 0, try @time(length))
+    :fade_in(inner, ramp) => @fade_in(try @splice(inner, room), ramp)
+    :fade_out(inner, ramp) => @fade_out(try @splice(inner, room), ramp)
+    :volume(inner, percent) => scaled(try @splice(inner, room), _ => :volume(percent))
+    :overlay(layers) => @overlay(layers, room)
+    :sequence(items) => @sequence(items, room)
+  }
+}
+
+fn Studio.excerpt(self, part: Edit, from: Int, to: Int) -> Tape? {
+  cut(try @splice(part, to), from, to)
+}
+
+fn Studio.overlay(self, layers: [Edit], room: Int?) -> Tape? {
+  length = layers.filter_map(layer => @length(layer)).max() else room
+  var tape: Tape = []
+  for layer in layers { tape = mixed(tape, try @splice(layer, length), 0) }
+  tape
+}
+
+fn Studio.sequence(self, items: [Item], room: Int?) -> Tape? {
+  if items.count(item => @is_flexible(item.part)) > 1 { return none }
+
+  var taken = 0
+  for item in items { taken += (@length(item.part) else 0) - try @overlap(item) }
+  left: Int? = if room is some(length) and length >= taken { length - taken } else { none }
+
+  var tape: Tape = []
+  for index, item in items {
+    var next = try @splice(item.part, left)
+    if item.crossfade is some(ramp) { next = try @fade_in(next, ramp) }
+    if items.get(index + 1)?.crossfade is some(ramp) { next = try @fade_out(next, ramp) }
+    tape = mixed(tape, next, tape.size - try @overlap(item))
+  }
+
+  tape
+}
+
+fn Studio.overlap(self, item: Item) -> Int? {
+  if item.crossfade is some(ramp) { @time(ramp.length) } else { 0 }
+}
+
+fn Studio.fade_in(self, take tape: Tape, ramp: Ramp) -> Tape? {
+  length = try @time(ramp.length)
+  if length > tape.size { return none }
+  scaled(tape, at => if at < length { :fade(ramp.shape else "linear", at, length) } else { none })
+}
+
+fn Studio.fade_out(self, take tape: Tape, ramp: Ramp) -> Tape? {
+  length = try @time(ramp.length)
+  end = tape.size
+  if length > end { return none }
+  scaled(tape, at => {
+    left = end - at
+    if left <= length { :fade(ramp.shape else "linear", left, length) } else { none }
+  })
+}
+
+fn Studio.length(self, part: Edit) -> Int? { @splice(part, none)?.size }
+
+// A sum may dip below zero on its way, but can't end there.
+fn Studio.time(self, time: Time) -> Int? {
+  total = try @sum(time)
+  if total >= 0 { total } else { none }
+}
+
+fn Studio.sum(self, time: Time) -> Int? {
+  match time {
+    :just(amount) => @amount(amount)
+    :plus(before, amount) => (try @sum(before)) + try @amount(amount)
+    :minus(before, amount) => (try @sum(before)) - try @amount(amount)
+  }
+}
+
+fn Studio.amount(self, amount: Amount) -> Int? {
+  match amount {
+    :millis(count) => count
+    :length_of(index) => @length(:named(index))
+  }
+}
+
+fn cut(tape: Tape, from: Int, to: Int) -> Tape? {
+  if from <= to <= tape.size { copy tape[from..to] } else { none }
+}
+
+fn mixed(take tape: Tape, other: Tape, at: Int) -> Tape {
+  while tape.size < at + other.size { tape.push([]) }
+  for index, sounds in other { tape[at + index].extend(sounds) }
+  tape
+}
+
+fn scaled(take tape: Tape, gain_at: fn(Int) -> Gain?) -> Tape {
+  for at in 0..tape.size {
+    gain = gain_at(at) else continue
+    for edit sound in tape[at] { sound.gains.push(gain) }
+  }
+
+  tape
+}
