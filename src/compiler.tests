@@ -1,62 +1,36 @@
 // Compares the compiler with the model in model/, on scripts that are made up at random.
-import json
 import random
 import ./json_list
 import ./model/author { Author }
-import ./model/scripts { Edit, Script }
-import ./model/tape { Gain, Sound, Studio, Tape }
+import ./model/cue_sheet { CueSheet }
+import ./model/scripts { Script }
+import ./model/tape { Studio, Tape }
 import ./problem { Problem }
+import ./text_list
 
-// Plays a JSON list as a playout system would.
-fn played(list: Str) -> Tape {
-  document = json.parse(list)
-  var heard = List.filled(document.at("length_ms").int(), List<Sound>())
-  for excerpt in document.at("excerpts").items() {
-    start = excerpt.at("start_ms").int()
-    for time in start..start + excerpt.at("length_ms").int() {
-      heard[time].push(Sound {
-        file: excerpt.at("file").text(),
-        offset: excerpt.at("offset_ms").int() + time - start,
-        gains: excerpt.at("curves").items().filter_map(curve => gain(curve, time)).reversed(),
-      })
-    }
-  }
-
-  heard
-}
-
-fn gain(curve: json.Node, time: Int) -> Gain? {
-  elapsed = time - curve.at("start_ms").int()
-  length = curve.at("length_ms").int()
-  if not 0 <= elapsed < length { return none }
-  if curve.at("type").text() == "volume" { return :volume(curve.at("percent").int()) }
-
-  from = curve.at("from").int()
-  level = from + (curve.at("to").int() - from) * elapsed / length
-  :fade(curve.at("shape").text(), level, curve.at("out_of").int())
-}
-
-// Sounds that play together are in no particular order.
-fn audible(heard: Tape) -> List<List<Text>> {
-  heard.map(sounds => sounds.map(sound => "{sound.file}@{sound.offset} {sound.gains}").sorted())
-}
+// What one millisecond of tape stands for. Times in the last of these have up to 16 digits.
+const units = [1, 1, 333, 1_200_001, 1_000_000_000_001]
 
 // Checks that the compiler and the model agree on a segment. Returns its tape, if it's accepted.
-fn compare(script: Script, index: Int) -> Tape? {
-  text = script.text()
-  expected = Studio { script }.splice(:named(index), none) else {
-    expect compile(text, "s{index}") fails Problem { .. }
+fn compare(script: Script, index: Int, unit: Int) -> Tape? {
+  text = script.text(unit)
+  name = "s{index}"
+  heard = Studio { script }.splice(:named(index), none) else {
+    expect compile(text, name) fails Problem { .. }
     return none
   }
 
-  actual = played(json_list.render(compile(text, "s{index}")))
-  expect (text, audible(actual)) == (text, audible(expected))  // A failure shows the script.
-  expected
+  // The script is on both sides so that a failure shows it.
+  playout = compile(text, name)
+  sheet = CueSheet(name, heard, unit)
+  expect (text, json_list.render(playout)) == (text, sheet.json())
+  expect (text, text_list.render(playout)) == (text, sheet.text())
+  heard
 }
 
 // Adds one segment after another, and compares each. Only those that are accepted stay, since a bad
 // one would get every later script rejected.
-fn grow_script(edit writer: Author) -> Script {
+fn grow_script(edit writer: Author, unit: Int) -> Script {
   var script = Script {
     segments: [:recording(9), :recording(4), :recording(7), :recording(writer.rng.below(4))],
   }
@@ -67,11 +41,11 @@ fn grow_script(edit writer: Author) -> Script {
     var next = Script { segments: script.segments + [part] }
     if Studio { script: next }.is_flexible(part) {
       // It can't be played alone, so try it beneath one of the others too.
-      _ = compare(next, script.segments.size)
+      _ = compare(next, script.segments.size, unit)
       next.segments.push(:overlay([:named(writer.segment()), :named(script.segments.size)]))
     }
 
-    heard = compare(next, next.segments.size - 1) else continue
+    heard = compare(next, next.segments.size - 1, unit) else continue
 
     // Edits of long segments would soon be too slow to splice.
     if heard.sum(sounds => 1 + sounds.size) <= 100 { script = next }
@@ -80,7 +54,8 @@ fn grow_script(edit writer: Author) -> Script {
   script
 }
 
-test "the list plays what spliced tape would, and the same scripts are rejected" (seed: u64) {
+test "both lists are what spliced tape gives, and the same scripts are rejected" (seed: u64) {
   var writer = Author { rng: random.new(seed) }
-  _ = grow_script(edit writer)
+  unit = try writer.rng.choice(units)
+  _ = grow_script(edit writer, unit)
 }

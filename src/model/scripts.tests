@@ -26,54 +26,60 @@ pub type Time = just(Amount) | plus(Time, Amount) | minus(Time, Amount)
 
 pub type Amount = millis(Int) | length_of(Int)
 
-pub fn Script.text(self) -> Text {
+// Every time is multiplied by `unit`, so that a short tape can stand for a long show.
+pub fn Script.text(self, unit: Int) -> Text {
   var text = ""
   for index, segment in @segments {
-    keyword = if segment is :recording(_) { "recording" } else { "segment" }
-    text += "{keyword} s{index} = {segment.written()}\n"
+    head = if segment is :recording(_) {
+      "recording s{index} = \"{index}.wav\""
+    } else {
+      "segment s{index} ="
+    }
+
+    text += "{head} {segment.written(unit)}\n"
   }
 
   text
 }
 
-fn Edit.written(self) -> Text {
+fn Edit.written(self, unit: Int) -> Text {
   match self {
-    :recording(duration) => "\"{duration}.wav\" {duration}ms"
+    :recording(duration) => "{duration * unit}ms"
     :named(index) => "s{index}"
     :silence => "silence"
-    :looped(part) => "{part.written()} looped"
-    :skip(part, from) => "{part.written()} from {from.written()}"
-    :cut(part, from, to) => "{part.written()} from {from.written()} to {to.written()}"
-    :first(part, length) => "{part.written()} for {length.written()}"
-    :fade_in(part, ramp) => "{part.written()} fade in {ramp.written()}"
-    :fade_out(part, ramp) => "{part.written()} fade out {ramp.written()}"
-    :volume(part, percent) => "{part.written()} volume {percent}%"
-    :overlay(layers) => "overlay \{ {layers.map(layer => layer.written()).join(", ")} }"
-    :sequence(items) => "sequence \{ {items.map(item => item.written()).join(" ")} }"
+    :looped(part) => "{part.written(unit)} looped"
+    :skip(part, from) => "{part.written(unit)} from {from.written(unit)}"
+    :cut(part, from, to) => "{part.written(unit)} from {from.written(unit)} to {to.written(unit)}"
+    :first(part, length) => "{part.written(unit)} for {length.written(unit)}"
+    :fade_in(part, ramp) => "{part.written(unit)} fade in {ramp.written(unit)}"
+    :fade_out(part, ramp) => "{part.written(unit)} fade out {ramp.written(unit)}"
+    :volume(part, percent) => "{part.written(unit)} volume {percent}%"
+    :overlay(layers) => "overlay \{ {layers.map(layer => layer.written(unit)).join(", ")} }"
+    :sequence(items) => "sequence \{ {items.map(item => item.written(unit)).join(" ")} }"
   }
 }
 
-fn Item.written(self) -> Text {
-  ramp = @crossfade else return @part.written()
-  "crossfade {ramp.written()} {@part.written()}"
+fn Item.written(self, unit: Int) -> Text {
+  ramp = @crossfade else return @part.written(unit)
+  "crossfade {ramp.written(unit)} {@part.written(unit)}"
 }
 
-fn Ramp.written(self) -> Text {
-  shape = @shape else return @length.written()
-  "{@length.written()} {shape}"
+fn Ramp.written(self, unit: Int) -> Text {
+  shape = @shape else return @length.written(unit)
+  "{@length.written(unit)} {shape}"
 }
 
-fn Time.written(self) -> Text {
+fn Time.written(self, unit: Int) -> Text {
   match self {
-    :just(amount) => amount.written()
-    :plus(time, amount) => "{time.written()} + {amount.written()}"
-    :minus(time, amount) => "{time.written()} - {amount.written()}"
+    :just(amount) => amount.written(unit)
+    :plus(time, amount) => "{time.written(unit)} + {amount.written(unit)}"
+    :minus(time, amount) => "{time.written(unit)} - {amount.written(unit)}"
   }
 }
 
-fn Amount.written(self) -> Text {
+fn Amount.written(self, unit: Int) -> Text {
   match self {
-    :millis(count) => "{count}ms"
+    :millis(count) => "{count * unit}ms"
     :length_of(index) => "length(s{index})"
   }
 }

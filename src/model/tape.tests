@@ -5,11 +5,19 @@ import ./scripts { Amount, Edit, Item, Ramp, Script, Time }
 // What's heard in each millisecond.
 pub type Tape = List<List<Sound>>
 
-// The innermost gain is first.
-pub data Sound { file: Text, offset: Int, gains: List<Gain> = [] }
+pub data Sound {
+  recording: Int,
+  offset: Int,
+  // One for each fade and volume around the recording, outermost first, or none outside a fade.
+  gains: List<Gain?> = [],
+  // The layer, item or repeat that leads to the recording, in each group and loop around it.
+  path: List<Int> = [],
+}
 
-// A fade's level is the one at the start of the millisecond.
-pub type Gain = volume(percent: Int) | fade(shape: Text, level: Int, out_of: Int)
+pub type Gain = volume(percent: Int) | fade(Step)
+
+// How a fade's level moves in one millisecond.
+pub data Step { shape: Text, from: Int, to: Int, out_of: Int }
 
 pub data Studio { script: Script }
 
@@ -28,14 +36,17 @@ pub fn Studio.is_flexible(self, part: Edit) -> Bool {
 // Returns none if the part should be rejected. Only a flexible one uses `room`.
 pub fn Studio.splice(self, part: Edit, room: Int?) -> Tape? {
   match part {
-    :recording(duration) =>
-      List<List<Sound>>.filled_by(duration, offset => [Sound { file: "{duration}.wav", offset }])
-    :named(index) => @splice(@script.segments[index], room)
+    :recording(_) => panic("a recording is only played by its name")
+    :named(index) => {
+      segment = @script.segments[index]
+      :recording(duration) = segment else return @splice(segment, room)
+      List<List<Sound>>.filled_by(duration, offset => [Sound { recording: index, offset }])
+    }
     :silence => List.filled(try room, List<Sound>())
     :looped(inner) => {
       body = try @splice(inner, none)
       if body.is_empty() { return none }
-      List.filled_by(try room, at => body[at % body.size])
+      List.filled_by(try room, at => inside(body[at % body.size], at / body.size))
     }
     :skip(inner, time) => {
       from = try @time(time)
@@ -59,7 +70,7 @@ fn Studio.excerpt(self, part: Edit, from: Int, to: Int) -> Tape? {
 fn Studio.overlay(self, layers: [Edit], room: Int?) -> Tape? {
   length = layers.filter_map(layer => @length(layer)).max() else room
   var tape: Tape = []
-  for layer in layers { tape = mixed(tape, try @splice(layer, length), 0) }
+  for index, layer in layers { tape = mixed(tape, try @splice(layer, length), 0, index) }
   tape
 }
 
@@ -75,7 +86,7 @@ fn Studio.sequence(self, items: [Item], room: Int?) -> Tape? {
     var next = try @splice(item.part, left)
     if item.crossfade is some(ramp) { next = try @fade_in(next, ramp) }
     if items.get(index + 1)?.crossfade is some(ramp) { next = try @fade_out(next, ramp) }
-    tape = mixed(tape, next, tape.size - try @overlap(item))
+    tape = mixed(tape, next, tape.size - try @overlap(item), index)
   }
 
   tape
@@ -88,17 +99,20 @@ fn Studio.overlap(self, item: Item) -> Int? {
 fn Studio.fade_in(self, take tape: Tape, ramp: Ramp) -> Tape? {
   length = try @time(ramp.length)
   if length > tape.size { return none }
-  scaled(tape, at => if at < length { :fade(ramp.shape else "linear", at, length) } else { none })
+  scaled(tape, at => fade_step(ramp, at, at + 1, length))
 }
 
 fn Studio.fade_out(self, take tape: Tape, ramp: Ramp) -> Tape? {
   length = try @time(ramp.length)
   end = tape.size
   if length > end { return none }
-  scaled(tape, at => {
-    left = end - at
-    if left <= length { :fade(ramp.shape else "linear", left, length) } else { none }
-  })
+  scaled(tape, at => fade_step(ramp, end - at, end - at - 1, length))
+}
+
+// A level above `out_of` is outside the fade.
+fn fade_step(ramp: Ramp, from: Int, to: Int, out_of: Int) -> Gain? {
+  if max(from, to) > out_of { return none }
+  :fade(Step { shape: ramp.shape else "linear", from, to, out_of })
 }
 
 fn Studio.length(self, part: Edit) -> Int? { @splice(part, none)?.size }
@@ -128,16 +142,20 @@ fn cut(tape: Tape, from: Int, to: Int) -> Tape? {
   if from <= to <= tape.size { copy tape[from..to] } else { none }
 }
 
-fn mixed(take tape: Tape, other: Tape, at: Int) -> Tape {
+fn mixed(take tape: Tape, other: Tape, at: Int, place: Int) -> Tape {
   while tape.size < at + other.size { tape.push([]) }
-  for index, sounds in other { tape[at + index].extend(sounds) }
+  for index, sounds in other { tape[at + index].extend(inside(sounds, place)) }
   tape
+}
+
+fn inside(take sounds: List<Sound>, place: Int) -> List<Sound> {
+  for edit sound in sounds { sound.path.insert(0, place) }
+  sounds
 }
 
 fn scaled(take tape: Tape, gain_at: fn(Int) -> Gain?) -> Tape {
   for at in 0..tape.size {
-    gain = gain_at(at) else continue
-    for edit sound in tape[at] { sound.gains.push(gain) }
+    for edit sound in tape[at] { sound.gains.insert(0, gain_at(at)) }
   }
 
   tape
