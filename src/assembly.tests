@@ -148,3 +148,50 @@ test "a part can use the length of its own segment, if it doesn't decide that le
     `show main = overlay { voix, sequence { silence for length(main) - 5ms, tapis looped } }`
   ) == "0 voix 0..100, 95 tapis 0..5"
 }
+
+// Each place where a segment can use a length, and whether that decides its own. They all fit, and
+// last no more than a second, if NEXT does. So a cycle is the only mistake that they can make.
+const uses_of_a_length: List<(Text, Bool)> = [
+  (`tapis looped for length(NEXT)`, true),
+  (`tapis looped from 1ms to 1ms + length(NEXT)`, true),
+  (`tapis looped from length(NEXT) to 1s`, true),
+  (`tapis looped for 1s from length(NEXT)`, true),
+  (`silence for length(NEXT) from 0s fade in 0s volume 50%`, true),
+  (`overlay { voix, silence, silence for length(NEXT) }`, true),
+  (`sequence { silence for 1s - length(NEXT) }`, true),
+  (`sequence { silence for 1s, crossfade length(NEXT), silence for 1s } from 1s`, true),
+  (`tapis looped for 1s fade out length(NEXT)`, false),
+  (`sequence { voix, silence for length(NEXT) } for 50ms`, false),
+  (`overlay { voix, tapis looped from length(NEXT) }`, false),
+  (`overlay { voix, sequence { tapis, silence for length(NEXT) } looped }`, false),
+]
+
+test "a ring of segments is rejected just when each one's length is decided by the next" {
+  size = each(1, 2, 3)
+  var ring = "", is_circular = true
+  for index in 0..size {
+    (body, decides) = each(uses_of_a_length)
+    ring += "segment s{index} = {body.replace("NEXT", "s{(index + 1) % size}")}\n"
+    is_circular = is_circular and decides
+  }
+
+  answer = compiled("{ring}show main = voix")
+  if is_circular {
+    expect answer.contains("these lengths depend on each other") and answer.count("->") == size
+  } else {
+    expect answer == "0 voix 0..100"
+  }
+}
+
+test "a segment that's measured before it's built has its mistake reported" {
+  (body, expected) = each(
+    ("voix from 9ms to 8ms", ":2:6: this excerpt ends at 0:00.008, before it begins at 0:00.009"),
+    ("voix from 101ms", ":2:6: can't cut at 0:00.101 in something that lasts 0:00.100"),
+    (
+      `sequence { tapis crossfade 41ms voix }`,
+      ":2:28: can't fade for 0:00.041 in something that lasts 0:00.040",
+    ),
+  )
+  expect compiled("show main = silence for length(a) segment a = overlay \{\n{body}, main }")
+    == expected
+}

@@ -4,6 +4,7 @@ import ./json_list
 import ./model/author { Author }
 import ./model/cue_sheet { CueSheet }
 import ./model/scripts { Script }
+import ./model/stopwatch { Cycle, Stopwatch }
 import ./model/tape { Studio, Tape }
 import ./problem { Problem }
 import ./text_list
@@ -15,7 +16,7 @@ const units = [1, 1, 333, 1_200_001, 1_000_000_000_001]
 fn compare(script: Script, index: Int, unit: Int) -> Tape? {
   text = script.text(unit)
   name = "s{index}"
-  heard = Studio { script }.splice(:named(index), none) else {
+  heard = Studio { watch: Stopwatch(script) }.splice(:named(index), none) else {
     expect compile(text, name) fails Problem { .. }
     return none
   }
@@ -30,16 +31,16 @@ fn compare(script: Script, index: Int, unit: Int) -> Tape? {
 
 // Adds one segment after another, and compares each. Only those that are accepted stay, since a bad
 // one would get every later script rejected.
-fn grow_script(edit writer: Author, unit: Int) -> Script {
+fn grow_script(edit writer: Author, attempts: Int, unit: Int) -> Script {
   var script = Script {
     segments: [:recording(9), :recording(4), :recording(7), :recording(writer.rng.below(4))],
   }
 
-  for _ in 0..60 {
+  for _ in 0..attempts {
     writer.segment_count = script.segments.size
     part = writer.part(3)
     var next = Script { segments: script.segments + [part] }
-    if Studio { script: next }.is_flexible(part) {
+    if next.is_flexible(part) {
       // It can't be played alone, so try it beneath one of the others too.
       _ = compare(next, script.segments.size, unit)
       next.segments.push(:overlay([:named(writer.segment()), :named(script.segments.size)]))
@@ -57,5 +58,67 @@ fn grow_script(edit writer: Author, unit: Int) -> Script {
 test "both lists are what spliced tape gives, and the same scripts are rejected" (seed: u64) {
   var writer = Author { rng: random.new(seed) }
   unit = try writer.rng.choice(units)
-  _ = grow_script(edit writer, unit)
+  _ = grow_script(edit writer, 60, unit)
+}
+
+type Verdict = accepted | contains_itself | circular | other_mistake
+
+fn model_verdict(script: Script) -> Verdict {
+  watch = Stopwatch(script) catch cycle {
+    return if cycle is :of_parts { :contains_itself } else { :circular }
+  }
+
+  if Studio { watch }.accepts_all() { :accepted } else { :other_mistake }
+}
+
+// This asks for s0, a recording, since a mistake has to be found even where it isn't played.
+fn compiler_verdict(text: Str) -> Verdict {
+  _ = compile(text, "s0") catch Problem(problem) {
+    if problem.message.contains("contains itself") { return :contains_itself }
+    if problem.message.starts_with("these lengths depend on each other") { return :circular }
+    return :other_mistake
+  }
+
+  :accepted
+}
+
+// Rewrites the segments of a short script with edits that may name any segment, even their own.
+// Returns the verdict on each edit that takes the length of its own segment.
+fn rewrite_segments(seed: u64) -> List<Verdict> {
+  var writer = Author { rng: random.new(seed) }, verdicts = List<Verdict>()
+  var script = grow_script(edit writer, 8, 1)
+  writer.segment_count = script.segments.size
+  for _ in 0..150 {
+    index = writer.segment()
+    if script.segments[index] is :recording(_) { continue }
+
+    var next = script
+    next.segments[index] = writer.part(3)
+    text = next.text(1)
+    actual = compiler_verdict(text)
+    expected = model_verdict(next)
+
+    // Only the first mistake is reported, and the compiler may meet another before a cycle.
+    if (actual, expected) != (:other_mistake, :circular) {
+      expect (text, actual) == (text, expected)
+    }
+
+    if text.lines()[index].contains("length(s{index})") { verdicts.push(actual) }
+    if actual is :accepted {
+      script = next
+      for other in 0..script.segments.size { _ = compare(script, other, 1) }
+    }
+  }
+
+  verdicts
+}
+
+test "scripts whose segments refer to each other are judged as the model does" (seed: u64) {
+  _ = rewrite_segments(seed)
+}
+
+test "those scripts often use a segment's own length, both rightly and wrongly" {
+  var verdicts = List<Verdict>()
+  for seed in 0..40 { verdicts += rewrite_segments(u64(seed)) }
+  for wanted in Verdict.all { expect verdicts.count(verdict => verdict == wanted) >= 10 }
 }

@@ -26,6 +26,18 @@ pub type Time = just(Amount) | plus(Time, Amount) | minus(Time, Amount)
 
 pub type Amount = millis(Int) | length_of(Int)
 
+pub fn Script.is_flexible(self, part: Edit) -> Bool {
+  match part {
+    :recording(_) | :cut(_, _, _) | :first(_, _) => false
+    :silence | :looped(_) => true
+    :named(index) => @is_flexible(@segments[index])
+    :skip(inner, _) | :fade_in(inner, _) | :fade_out(inner, _) | :volume(inner, _) =>
+      @is_flexible(inner)
+    :overlay(layers) => layers.all(layer => @is_flexible(layer))
+    :sequence(items) => items.any(item => @is_flexible(item.part))
+  }
+}
+
 // Every time is multiplied by `unit`, so that a short tape can stand for a long show.
 pub fn Script.text(self, unit: Int) -> Text {
   var text = ""

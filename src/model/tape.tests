@@ -1,6 +1,7 @@
 // A model that splices tape: it makes every millisecond of each segment, and cuts and joins those.
 // It follows README.md, and calls none of the compiler's code.
-import ./scripts { Amount, Edit, Item, Ramp, Script, Time }
+import ./scripts { Edit, Item, Ramp }
+import ./stopwatch { Stopwatch }
 
 // What's heard in each millisecond.
 pub type Tape = List<List<Sound>>
@@ -19,17 +20,13 @@ pub type Gain = volume(percent: Int) | fade(Step)
 // How a fade's level moves in one millisecond.
 pub data Step { shape: Text, from: Int, to: Int, out_of: Int }
 
-pub data Studio { script: Script }
+pub data Studio { watch: Stopwatch }
 
-pub fn Studio.is_flexible(self, part: Edit) -> Bool {
-  match part {
-    :recording(_) | :cut(_, _, _) | :first(_, _) => false
-    :silence | :looped(_) => true
-    :named(index) => @is_flexible(@script.segments[index])
-    :skip(inner, _) | :fade_in(inner, _) | :fade_out(inner, _) | :volume(inner, _) =>
-      @is_flexible(inner)
-    :overlay(layers) => layers.all(layer => @is_flexible(layer))
-    :sequence(items) => items.any(item => @is_flexible(item.part))
+// Whether every segment that has a length of its own can be spliced.
+pub fn Studio.accepts_all(self) -> Bool {
+  script = @watch.script
+  every index in 0..script.segments.size {
+    script.is_flexible(:named(index)) or @splice(:named(index), none) is not none
   }
 }
 
@@ -38,7 +35,7 @@ pub fn Studio.splice(self, part: Edit, room: Int?) -> Tape? {
   match part {
     :recording(_) => panic("a recording is only played by its name")
     :named(index) => {
-      segment = @script.segments[index]
+      segment = @watch.script.segments[index]
       :recording(duration) = segment else return @splice(segment, room)
       List<List<Sound>>.filled_by(duration, offset => [Sound { recording: index, offset }])
     }
@@ -49,12 +46,12 @@ pub fn Studio.splice(self, part: Edit, room: Int?) -> Tape? {
       List.filled_by(try room, at => inside(body[at % body.size], at / body.size))
     }
     :skip(inner, time) => {
-      from = try @time(time)
+      from = try @watch.time(time)
       tape = try @splice(inner, room.map(length => from + length))
       cut(tape, from, tape.size)
     }
-    :cut(inner, from, to) => @excerpt(inner, try @time(from), try @time(to))
-    :first(inner, length) => @excerpt(inner, 0, try @time(length))
+    :cut(inner, from, to) => @excerpt(inner, try @watch.time(from), try @watch.time(to))
+    :first(inner, length) => @excerpt(inner, 0, try @watch.time(length))
     :fade_in(inner, ramp) => @fade_in(try @splice(inner, room), ramp)
     :fade_out(inner, ramp) => @fade_out(try @splice(inner, room), ramp)
     :volume(inner, percent) => scaled(try @splice(inner, room), _ => :volume(percent))
@@ -75,7 +72,7 @@ fn Studio.overlay(self, layers: [Edit], room: Int?) -> Tape? {
 }
 
 fn Studio.sequence(self, items: [Item], room: Int?) -> Tape? {
-  if items.count(item => @is_flexible(item.part)) > 1 { return none }
+  if items.count(item => @watch.script.is_flexible(item.part)) > 1 { return none }
 
   var taken = 0
   for item in items { taken += (@length(item.part) else 0) - try @overlap(item) }
@@ -93,17 +90,17 @@ fn Studio.sequence(self, items: [Item], room: Int?) -> Tape? {
 }
 
 fn Studio.overlap(self, item: Item) -> Int? {
-  if item.crossfade is some(ramp) { @time(ramp.length) } else { 0 }
+  if item.crossfade is some(ramp) { @watch.time(ramp.length) } else { 0 }
 }
 
 fn Studio.fade_in(self, take tape: Tape, ramp: Ramp) -> Tape? {
-  length = try @time(ramp.length)
+  length = try @watch.time(ramp.length)
   if length > tape.size { return none }
   scaled(tape, at => fade_step(ramp, at, at + 1, length))
 }
 
 fn Studio.fade_out(self, take tape: Tape, ramp: Ramp) -> Tape? {
-  length = try @time(ramp.length)
+  length = try @watch.time(ramp.length)
   end = tape.size
   if length > end { return none }
   scaled(tape, at => fade_step(ramp, end - at, end - at - 1, length))
@@ -116,27 +113,6 @@ fn fade_step(ramp: Ramp, from: Int, to: Int, out_of: Int) -> Gain? {
 }
 
 fn Studio.length(self, part: Edit) -> Int? { @splice(part, none)?.size }
-
-// A sum may dip below zero on its way, but can't end there.
-fn Studio.time(self, time: Time) -> Int? {
-  total = try @sum(time)
-  if total >= 0 { total } else { none }
-}
-
-fn Studio.sum(self, time: Time) -> Int? {
-  match time {
-    :just(amount) => @amount(amount)
-    :plus(before, amount) => (try @sum(before)) + try @amount(amount)
-    :minus(before, amount) => (try @sum(before)) - try @amount(amount)
-  }
-}
-
-fn Studio.amount(self, amount: Amount) -> Int? {
-  match amount {
-    :millis(count) => count
-    :length_of(index) => @length(:named(index))
-  }
-}
 
 fn cut(tape: Tape, from: Int, to: Int) -> Tape? {
   if from <= to <= tape.size { copy tape[from..to] } else { none }
