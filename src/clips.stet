@@ -1,8 +1,8 @@
 // A clip is an edit in which every length is known. Clips share their parts, so a segment that's
 // used many times is only stored once.
-import ./curves { Effect, Fade, Shape }
-import ./meaning { heard }
-import ./millis { Millis, clock }
+import ./curves { Direction, Effect, Fade, Shape }
+import ./meaning { Gain, Sound, gain_of, heard, heard_in_mix }
+import ./millis { Millis, max_millis }
 import ./misfit { Misfit }
 
 pub data Recording { name: Text, file: Text, duration: Millis }
@@ -28,10 +28,20 @@ pub type Content =
 pub data Part { at: Millis, clip: Clip }
 
 pub fn whole(take recording: Recording) -> Clip {
+  claim result.length == old recording.duration
+  claim every at in 0..result.length {
+    heard(result, at, []) == [Sound { source: old recording, offset: at, gains: [] }]
+  }
+
   Clip { length: recording.duration, content: :recording(Frozen.of(recording)) }
 }
 
-pub fn silence(length: Millis) -> Clip { Clip { length, content: :mix(Frozen.of(List<Part>())) } }
+pub fn silence(length: Millis) -> Clip {
+  claim result.length == length
+  claim every at: Int { heard(result, at, []).is_empty() }
+
+  Clip { length, content: :mix(Frozen.of(List<Part>())) }
+}
 
 pub fn Clip.excerpt(take self, from: Millis, to: Millis) -> Clip {
   claim succeeds == (from <= to <= old @length)
@@ -62,6 +72,16 @@ pub fn Clip.looped(take self, length: Millis) -> Clip {
 }
 
 pub fn Clip.shaped(take self, effect: Effect) -> Clip {
+  claim fails == (effect is :fade(fade) and fade.length > old @length)
+  claim if succeeds { result.length == old @length }
+
+  // Nothing moves, and all that's heard gets the effect's gain on top of its own.
+  claim if succeeds {
+    every at: Int {
+      heard(result, at, []) == heard(old self, at, gain_of(effect, at, old @length))
+    }
+  }
+
   if effect is :fade(fade) and fade.length > @length { fail Misfit.long_fade(fade.length, @length) }
 
   Clip { length: @length, content: :shaped(Frozen.of(self), effect) }
@@ -78,25 +98,90 @@ pub fn overlay(layers: [Clip]) -> Clip {
     result.length == 0 or any layer in layers { layer.length == result.length }
   }
 
-  mix(layers.map(clip => Part { at: 0, clip }))
+  // No layer is dropped, doubled or moved.
+  claim if succeeds {
+    every at: Int {
+      heard(result, at, []) == layers.flat_map(layer => heard(layer, at, []))
+    }
+  }
+
+  parts = layers.map(clip => Part { at: 0, clip })
+  prove every at: Int {
+    heard_in_mix(parts, at, []) == layers.flat_map(layer => heard(layer, at, []))
+  } by {
+    layers_are_heard_together(parts, layers, at)
+  }
+
+  mix(parts)
+}
+
+proof fn layers_are_heard_together(parts: [Part], layers: [Clip], at: Int) {
+  require parts == layers.map(clip => Part { at: 0, clip })
+  claim heard_in_mix(parts, at, []) == layers.flat_map(layer => heard(layer, at, []))
 }
 
 pub data Crossfade { length: Millis, shape: Shape }
 
+// The gain on one of its two sides, at a time since it began.
+spec fn Crossfade.gain(self, direction: Direction, elapsed: Int) -> [Gain] {
+  if not 0 <= elapsed < @length { return [] }
+  [Gain { effect: :fade(Fade { direction, shape: @shape, length: @length }), offset: elapsed }]
+}
+
 // Clips that play one after another, and the time at which the last ends.
 pub type Sequence { parts: List<Part> = [], end: Millis = 0 }
+  claim @end == if @parts.last() is some(last) { last.at + last.clip.length } else { 0 }
+  // No item plays on after the last one.
+  claim every part in @parts { part.at + part.clip.length <= @end }
 
 pub fn Sequence.new() -> Sequence { Sequence {} }
 
+spec fn Sequence.heard_at(self, at: Int) -> [Sound] { heard_in_mix(@parts, at, []) }
+
 pub fn Sequence.push(edit self, take clip: Clip) {
-  at = @end
-  @end = end_of(at, clip.length)
-  @parts.push(Part { at, clip })
+  claim succeeds == (old @end + old clip.length <= max_millis)
+  claim if succeeds { @end == old @end + old clip.length }
+  claim if succeeds {
+    @parts == old @parts + [Part { at: old @end, clip: old clip }]
+  }
+
+  // There's no gap and no overlap: the clip is heard alone, from just when the others end.
+  claim if succeeds {
+    every time: Int {
+      @heard_at(time)
+        == if time < old @end {
+          (old self).heard_at(time)
+        } else {
+          heard(old clip, time - old @end, [])
+        }
+    }
+  }
+
+  @place(@end, clip)
 }
 
 // Starts the clip early, and fades it in while the one before it fades out.
 pub fn Sequence.crossfade_to(edit self, take clip: Clip, crossfade: Crossfade) {
   require not @parts.is_empty()
+
+  spec earlier = (old @parts)[..(old @parts).size - 1]
+  spec outgoing = (old @parts)[(old @parts).size - 1]
+  spec start = old @end - crossfade.length
+  claim succeeds
+    == (crossfade.length <= min(outgoing.clip.length, old clip.length)
+      and start + old clip.length <= max_millis)
+  claim if succeeds { @end == start + old clip.length }
+
+  // Both fades run from when the clip starts until the one before it ends, and keep in step.
+  // Earlier items aren't faded.
+  claim if succeeds {
+    every time: Int {
+      @heard_at(time)
+        == heard_in_mix(earlier, time, [])
+          + heard(outgoing.clip, time - outgoing.at, crossfade.gain(:falling, time - start))
+          + heard(old clip, time - start, crossfade.gain(:rising, time - start))
+    }
+  }
 
   Crossfade { length, shape } = crossfade
   edit previous = @parts[@parts.size - 1].clip
@@ -104,11 +189,25 @@ pub fn Sequence.crossfade_to(edit self, take clip: Clip, crossfade: Crossfade) {
   if length > shorter { fail Misfit.long_fade(length, shorter) }
 
   previous = previous.shaped(:fade(Fade { direction: :falling, shape, length }))
-  @end -= length
-  @push(clip.shaped(:fade(Fade { direction: :rising, shape, length })))
+  @place(@end - length, clip.shaped(:fade(Fade { direction: :rising, shape, length })))
 }
 
-pub fn Sequence.finish(take self) -> Clip { mix(@parts) }
+fn Sequence.place(edit self, at: Millis, take clip: Clip) {
+  proved require at + clip.length >= @end
+
+  @end = end_of(at, clip.length)
+  @parts.push(Part { at, clip })
+}
+
+pub fn Sequence.finish(take self) -> Clip {
+  claim succeeds
+  claim if succeeds { result.length == old @end }
+  claim if succeeds {
+    every time: Int { heard(result, time, []) == (old self).heard_at(time) }
+  }
+
+  mix(@parts)
+}
 
 fn mix(take parts: List<Part>) -> Clip {
   var length: Millis = 0

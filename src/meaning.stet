@@ -43,3 +43,45 @@ pub spec fn gain_of(effect: Effect, offset: Int, clip_length: Int) -> [Gain] {
     }
   }
 }
+
+// A mix is silent wherever none of its parts is.
+pub proof fn mix_is_silent_between_parts(parts: [Part], offset: Int, gains: [Gain]) {
+  about heard_in_mix
+  claim if every part in parts { not 0 <= offset - part.at < part.clip.length } {
+    heard_in_mix(parts, offset, gains).is_empty()
+  }
+}
+
+pub spec fn under(gains: [Gain], sounds: [Sound]) -> [Sound] {
+  sounds.map(sound => Sound { ..sound, gains: gains + sound.gains })
+}
+
+// Gains from outside a clip reach every sound in it, and change nothing else. So a claim about a
+// clip that's heard alone also says how it's heard inside other edits.
+pub proof fn outer_gains_only_multiply(clip: Clip, offset: Int, outer: [Gain], gains: [Gain]) {
+  claim heard(clip, offset, outer + gains) == under(outer, heard(clip, offset, gains))
+
+  if not 0 <= offset < clip.length { return }
+
+  match clip.content {
+    :recording(_) => {}
+    :excerpt(source, from) => outer_gains_only_multiply(source.value, from + offset, outer, gains)
+    :looped(body) => outer_gains_only_multiply(body.value, offset % body.length, outer, gains)
+    :shaped(inner, effect) => outer_gains_only_multiply(
+      inner.value,
+      offset,
+      outer,
+      gains + gain_of(effect, offset, clip.length),
+    )
+    :mix(parts) => outer_gains_reach_each_part(parts.value, offset, outer, gains)
+  }
+}
+
+proof fn outer_gains_reach_each_part(parts: [Part], offset: Int, outer: [Gain], gains: [Gain]) {
+  claim heard_in_mix(parts, offset, outer + gains)
+    == under(outer, heard_in_mix(parts, offset, gains))
+
+  last = parts.last() else return
+  outer_gains_reach_each_part(parts[..parts.size - 1], offset, outer, gains)
+  outer_gains_only_multiply(last.clip, offset - last.at, outer, gains)
+}
