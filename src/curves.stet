@@ -1,5 +1,6 @@
 // Volume curves. A trimmed fade is kept as the whole fade and a window onto it, so that its levels
 // stay exact however often it's trimmed.
+import ./meaning { level }
 import ./millis { Millis }
 import ./window { Window }
 
@@ -36,13 +37,46 @@ pub fn Effect.extent(self, clip_length: Millis) -> (Millis, Millis) {
 }
 
 // Returns the level at an offset into the fade, where 0 is silence and the fade's length is full.
-pub fn Fade.level_at(self, offset: Millis) -> Millis {
+fn Fade.level_at(self, offset: Millis) -> Millis {
   require offset <= @length
+  claim result == level(self, offset)
+
+  // A fade never amplifies, and doesn't jump where it meets the sound that isn't faded.
+  claim result <= @length
+  claim (result == @length) == (offset == if @direction is :rising { @length } else { 0 })
 
   match @direction {
     :rising => offset
     :falling => @length - offset
   }
+}
+
+// What the lists print of a fade: its level moves steadily from `from / out_of` to `to / out_of`.
+pub data Levels { from: Millis, to: Millis, out_of: Millis }
+
+// Whether moving steadily between these levels, while the window is on air, retraces the fade.
+pub spec fn Fade.is_retraced(self, window: Window, from: Int, to: Int, out_of: Int) -> Bool {
+  out_of == @length and every elapsed in 0..=window.length {
+    (level(self, window.offset + elapsed) - from) * window.length == (to - from) * elapsed
+  }
+}
+
+pub fn Fade.levels(self, window: Window) -> Levels {
+  require window.offset + window.length <= @length
+  claim @is_retraced(window, result.from, result.to, result.out_of)
+
+  // However it's trimmed, it gets no steeper: it still moves by 1 / length in each millisecond.
+  claim (result.to - result.from).abs() == window.length
+
+  Levels { from: @level_at(window.offset), to: @level_at(window.end_offset()), out_of: @length }
+}
+
+// The two sides of a crossfade add up to the full level all the way through.
+pub proof fn crossfades_have_no_dip(shape: Shape, length: Millis, offset: Millis) {
+  require offset <= length
+  claim Fade { direction: :rising, shape, length }.level_at(offset)
+      + Fade { direction: :falling, shape, length }.level_at(offset)
+    == length
 }
 
 // Returns the part of the curve that applies while `excerpt` is on air.

@@ -1,7 +1,7 @@
 // What a clip sounds like, one millisecond at a time. This is the definition that flattening is
 // proved against, so it shares none of that code.
 import ./clips { Clip, Part, Recording }
-import ./curves { Effect }
+import ./curves { Effect, Fade }
 
 // An effect that applies, and how far into it we are.
 pub spec data Gain { effect: Effect, offset: Int }
@@ -42,6 +42,11 @@ pub spec fn gain_of(effect: Effect, offset: Int, clip_length: Int) -> [Gain] {
       if 0 <= elapsed < fade.length { [Gain { effect, offset: elapsed }] } else { [] }
     }
   }
+}
+
+// A fade's level, out of its length, is how far we are from its silent end.
+pub spec fn level(fade: Fade, offset: Int) -> Int {
+  if fade.direction is :rising { offset } else { fade.length - offset }
 }
 
 // A mix is silent wherever none of its parts is.

@@ -1,7 +1,7 @@
 // Writes a playout list as a table for people to read.
 import unicode
 import ./compiler { Playout }
-import ./curves { Curve }
+import ./curves { Curve, Levels }
 import ./millis { Millis, clock }
 
 // Each excerpt has a row, and below it a row for each of its curves.
@@ -22,19 +22,24 @@ fn describe(curve: Curve) -> Text {
   match curve.effect {
     :volume(percent) => "volume {percent}%"
     :fade(fade) => {
-      from = fraction(fade.level_at(curve.window.offset), fade.length)
-      to = fraction(fade.level_at(curve.window.end_offset()), fade.length)
-      "{fade.shape.label} fade from {from} to {to}"
+      Levels { from, to, out_of } = fade.levels(curve.window)
+      "{fade.shape.label} fade from {fraction(from, out_of)} to {fraction(to, out_of)}"
     }
   }
 }
 
 // A percentage would have to be rounded, and a fraction doesn't.
 fn fraction(part: Millis, whole: Millis) -> Text {
+  (above, below) = lowest_terms(part, whole)
+  if below == 1 { "{above}" } else { "{above}/{below}" }
+}
+
+fn lowest_terms(part: Millis, whole: Millis) -> (Int, Int) {
   require whole > 0
+  claim result.1 > 0 and result.0 * whole == part * result.1
 
   common = part.gcd(whole)
-  if common == whole { "{part / whole}" } else { "{part / common}/{whole / common}" }
+  (part / common, whole / common)
 }
 
 test "a level is a fraction in its lowest terms" {
