@@ -2,9 +2,13 @@
 import graph
 import ./problem { Problem }
 import ./syntax { Definition, Expression, Name }
+import ./timing { only_played_names_matter, plays, stretches }
 
 // Every name that's played is defined, and each definition comes after those that it plays.
 pub type Catalog { pub readonly definitions: Map<Text, Definition>, flexible_names: Set<Text> }
+  claim every name, definition in @definitions {
+    @flexible_names.has(name) == stretches(definition.body, @flexible_names)
+  }
 
 pub fn Catalog.new(definitions: [Definition]) -> Catalog {
   var by_name = Map<Text, Definition>()
@@ -21,11 +25,24 @@ pub fn Catalog.new(definitions: [Definition]) -> Catalog {
   var catalog = Catalog { definitions: Map(), flexible_names: Set() }
   var depths = Map<Text, Int>()
   for name in playing_order(by_name) {
+    invariant every other: Text { depths.has(other) == catalog.definitions.has(other) }
+    invariant every other in catalog.flexible_names { depths.has(other) }
+    invariant every _, earlier in catalog.definitions {
+      every other: Text { depths.has(other) or not plays(earlier.body, other) }
+    }
+
+    if depths.has(name) { panic("the playing order has each name once") }
     depths[name] = depth(by_name[name].body, depths)
     if depths[name] > syntax.max_nesting { fail TooDeep {} }
 
+    spec before = catalog.flexible_names
     if catalog.is_flexible(by_name[name].body) { catalog.flexible_names.add(name) }
     catalog.definitions[name] = by_name[name]
+    prove every _, definition in catalog.definitions {
+      stretches(definition.body, catalog.flexible_names) == stretches(definition.body, before)
+    } by {
+      only_played_names_matter(definition.body, catalog.flexible_names, before)
+    }
   }
 
   catalog
@@ -33,6 +50,8 @@ pub fn Catalog.new(definitions: [Definition]) -> Catalog {
 
 // Whether this has no length of its own, and takes one from where it's used.
 pub fn Catalog.is_flexible(self, expression: Expression) -> Bool {
+  claim result == stretches(expression, @flexible_names)
+
   match expression.form {
     :recording(_) => false
     :silence | :looped(_) => true
@@ -46,6 +65,9 @@ pub fn Catalog.is_flexible(self, expression: Expression) -> Bool {
 
 // Counts the levels of an expression, including those inside the segments that it plays.
 fn depth(expression: Expression, depths: Map<Text, Int>) -> Int {
+  // Otherwise it panics, so a wrong playing order can't go unnoticed.
+  claim every name: Text { depths.has(name) or not plays(expression, name) }
+
   below = match expression.form {
     :recording(_) | :silence => 0
     :named(name) => depths[name]
