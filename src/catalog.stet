@@ -2,7 +2,7 @@
 import graph
 import ./problem { Problem }
 import ./syntax { Definition, Expression, Name }
-import ./timing { only_played_names_matter, plays, stretches }
+import ./timing { Timing, only_played_names_matter, plays, stretches }
 
 // Every name that's played is defined, and each definition comes after those that it plays.
 pub type Catalog { pub readonly definitions: Map<Text, Definition>, flexible_names: Set<Text> }
@@ -61,6 +61,31 @@ pub fn Catalog.is_flexible(self, expression: Expression) -> Bool {
     :excerpt(inner, trim) => trim.to is none and @is_flexible(inner)
     :fade(inner, _, _) | :volume(inner, _) => @is_flexible(inner)
   }
+}
+
+// The lengths that follow from the script, without guessing any.
+pub spec fn Catalog.timing(self) -> Timing {
+  opaque
+
+  claim identical(result.definitions, @definitions) and identical(result.flexible, @flexible_names)
+  claim result.is_sound() and result.is_complete()
+  claim every ring: List<Text> {
+    if result.is_circular(ring) {
+      every name in ring { not result.lengths.has(name) }
+    }
+  }
+
+  start = Timing { definitions: @definitions, flexible: @flexible_names, lengths: SpecMap() }
+  proof timing.settling_times_all_that_it_can(start)
+  prove every ring: List<Text> {
+    if start.is_circular(ring) {
+      every name in ring { not start.settled().lengths.has(name) }
+    }
+  } by {
+    timing.circular_lengths_are_never_found(start, ring)
+  }
+
+  start.settled()
 }
 
 // Counts the levels of an expression, including those inside the segments that it plays.

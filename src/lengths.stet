@@ -12,12 +12,20 @@ pub type Lengths {
   known: Map<Text, Millis> = Map(),
   waiting: List<Text> = [],  // The segments being measured, each of which needs the next.
 }
+  claim every name, length in @known { @catalog.timing().lengths.get(name) == length }
 
 pub fn Lengths.new(catalog: read Catalog) -> Lengths { Lengths { catalog } }
 
 pub fn Lengths.evaluate(edit self, time: Time) -> Millis {
+  claim if succeeds { @catalog.timing().comes_to(time, result) }
+
   var total: i128 = 0
-  for term in time.terms {
+  for index, term in time.terms {
+    invariant total == time.terms[..index].sum(done => @catalog.timing().term(done))
+    invariant every done in time.terms[..index] {
+      if done.amount is :length_of(name) { @catalog.timing().lengths.has(name.text) }
+    }
+
     amount = match term.amount {
       :millis(count) => count
       :length_of(name) => @length_of(name)
@@ -34,6 +42,8 @@ pub fn Lengths.evaluate(edit self, time: Time) -> Millis {
 }
 
 fn Lengths.length_of(edit self, name: Name) -> Millis {
+  claim if succeeds { @catalog.timing().lengths.get(name.text) == result }
+
   if @known.get(name.text) is some(earlier) { return earlier }
 
   definition = @catalog.definitions.get(name.text) else fail catalog.undefined(name)
@@ -54,12 +64,18 @@ fn Lengths.length_of(edit self, name: Name) -> Millis {
 }
 
 fn Lengths.measure(edit self, expression: Expression) -> Millis {
+  proved require not @catalog.timing().is_flexible(expression)
+  claim if succeeds { @catalog.timing().lasts(expression, result) }
+
   max_depth syntax.max_nesting
 
   @measure_form(expression) catch Misfit(misfit) { fail misfit.problem(expression.at) }
 }
 
 fn Lengths.measure_form(edit self, expression: Expression) -> Millis {
+  proved require not @catalog.timing().is_flexible(expression)
+  claim if succeeds { @catalog.timing().lasts(expression, result) }
+
   match expression.form {
     :recording(recording) => recording.duration
     :named(text) => @length_of(Name { at: expression.at, text })
@@ -72,8 +88,22 @@ fn Lengths.measure_form(edit self, expression: Expression) -> Millis {
 }
 
 fn Lengths.measure_sequence(edit self, items: [Item]) -> Millis {
+  spec timing = (old @catalog).timing()
+  proved require every item in items { not timing.is_flexible(item.expression) }
+  claim if succeeds {
+    result == items.sum(item => timing.length(item.expression) - timing.overlap(item))
+  }
+
+  claim if succeeds {
+    every item in items { timing.decides_item(item) }
+  }
+
   var end: Millis = 0
-  for item in items {
+  for index, item in items {
+    invariant end
+      == items[..index].sum(done => timing.length(done.expression) - timing.overlap(done))
+    invariant every done in items[..index] { timing.decides_item(done) }
+
     if item.crossfade is some(ramp) {
       overlap = @evaluate(ramp.length)
       if overlap > end { fail Misfit.long_fade(overlap, end).problem(ramp.length.at) }
@@ -88,8 +118,17 @@ fn Lengths.measure_sequence(edit self, items: [Item]) -> Millis {
 }
 
 fn Lengths.measure_overlay(edit self, layers: [Expression]) -> Millis {
+  spec timing = (old @catalog).timing()
+  claim if succeeds { result == timing.longest_fixed(layers) }
+  claim if succeeds {
+    every layer in layers { timing.is_flexible(layer) or timing.decides(layer) }
+  }
+
   var longest: Millis = 0
-  for layer in layers {
+  for index, layer in layers {
+    invariant longest == timing.longest_fixed(layers[..index])
+    invariant every done in layers[..index] { timing.is_flexible(done) or timing.decides(done) }
+
     if not @catalog.is_flexible(layer) { longest = max(longest, @measure(layer)) }
   }
 
@@ -97,6 +136,10 @@ fn Lengths.measure_overlay(edit self, layers: [Expression]) -> Millis {
 }
 
 fn Lengths.measure_excerpt(edit self, inner: Expression, trim: Trim) -> Millis {
+  spec excerpt = Expression { at: 0, form: :excerpt(inner, trim) }
+  proved require not @catalog.timing().is_flexible(excerpt)
+  claim if succeeds { @catalog.timing().lasts(excerpt, result) }
+
   from = @evaluate(trim.from)
   if trim.to is some(end) {
     to = @evaluate(end)
