@@ -7,8 +7,9 @@ import ./curves { Fade }
 import ./lengths { Lengths }
 import ./millis { Millis }
 import ./problem { Problem }
-import ./syntax { Expression, Item, Trim }
+import ./syntax { Expression, Item, Layers, Trim }
 import ./misfit { Misfit }
+import ./timing { Timing }
 
 // A flexible segment has a clip for each length that it's used at.
 type Assembler {
@@ -16,14 +17,33 @@ type Assembler {
   lengths: Lengths,
   built: Map<(Text, Millis?), Clip> = Map(),
 }
+  claim identical(@lengths.catalog, @catalog)
+  claim every (name, room), clip in @built {
+    (room else @catalog.timing().lengths.get(name)) == clip.length
+  }
 
 // Returns the clip of this name. All the definitions that have a length of their own are checked,
 // even those that it doesn't use.
 pub fn assemble(catalog: Catalog, wanted: Str) -> Clip {
   require catalog.definitions.has(wanted)
 
+  spec timing = catalog.timing()
+
+  // It lasts just as long as `length` says that it does.
+  claim if succeeds { timing.lengths.get(wanted) == result.length }
+
+  // Lengths that depend on each other are never accepted, even in segments that aren't played.
+  claim every ring: List<Text> {
+    if timing.is_circular(ring) and any name in ring { not timing.flexible.has(name) } { fails }
+  }
+
   var assembler = Assembler { catalog, lengths: Lengths(catalog) }
   for name, definition in catalog.definitions {
+    invariant identical(assembler.catalog, catalog)
+    invariant every done, _ in catalog.definitions {
+      _rest.has(done) or timing.flexible.has(done) or timing.lengths.has(done)
+    }
+
     if not catalog.is_flexible(definition.body) { _ = assembler.named(name, none) }
   }
 
@@ -33,16 +53,16 @@ pub fn assemble(catalog: Catalog, wanted: Str) -> Clip {
 // A flexible expression fills `room` exactly, and is rejected if there's none. No other is given
 // any.
 fn Assembler.build(edit self, expression: Expression, room: Millis?) -> Clip {
-  clip = @build_form(expression, room) catch Misfit(misfit) { fail misfit.problem(expression.at) }
+  proved require room is none or @catalog.timing().is_flexible(expression)
+  claim if succeeds { @catalog.timing().fits(expression, room, result.length) }
 
-  if room is some(length) and clip.length != length {
-    panic("a flexible part didn't fill its room")
-  }
-
-  clip
+  @build_form(expression, room) catch Misfit(misfit) { fail misfit.problem(expression.at) }
 }
 
 fn Assembler.build_form(edit self, expression: Expression, room: Millis?) -> Clip {
+  proved require room is none or @catalog.timing().is_flexible(expression)
+  claim if succeeds { @catalog.timing().fits(expression, room, result.length) }
+
   match expression.form {
     :recording(recording) => clips.whole(recording)
     :named(name) => @named(name, room) catch Problem(problem) {
@@ -62,6 +82,11 @@ fn Assembler.build_form(edit self, expression: Expression, room: Millis?) -> Cli
 }
 
 fn Assembler.named(edit self, name: Str, room: Millis?) -> Clip {
+  proved require room is none or @catalog.timing().flexible.has(name)
+  claim if succeeds {
+    (room else @catalog.timing().lengths.get(name)) == result.length
+  }
+
   key: (Text, Millis?) = (name, room)
   if @built.get(key) is some(earlier) { return earlier }
 
@@ -72,6 +97,10 @@ fn Assembler.named(edit self, name: Str, room: Millis?) -> Clip {
 
 // A flexible source is made just long enough to reach the excerpt's end.
 fn Assembler.excerpt(edit self, inner: Expression, trim: Trim, room: Millis?) -> Clip {
+  spec whole = Expression { at: 0, form: :excerpt(inner, trim) }
+  proved require room is none or @catalog.timing().is_flexible(whole)
+  claim if succeeds { @catalog.timing().fits(whole, room, result.length) }
+
   from = @lengths.evaluate(trim.from)
   to: Millis? = if trim.to is some(end) {
     @lengths.evaluate(end)
@@ -86,29 +115,83 @@ fn Assembler.excerpt(edit self, inner: Expression, trim: Trim, room: Millis?) ->
 }
 
 // The flexible layers last as long as the longest fixed one.
-fn Assembler.overlay(edit self, layers: [Expression], room: Millis?) -> Clip {
+fn Assembler.overlay(edit self, layers: Layers, room: Millis?) -> Clip {
+  spec timing = (old @catalog).timing()
+  spec whole = Expression { at: 0, form: :overlay(layers) }
+  proved require room is none or timing.is_flexible(whole)
+  claim if succeeds { timing.fits(whole, room, result.length) }
+
+  clips.overlay(@layers(layers, room))
+}
+
+fn Assembler.layers(edit self, layers: Layers, room: Millis?) -> List<Clip> {
+  spec timing = (old @catalog).timing()
+  spec end = room else timing.longest_fixed(layers)
+  proved require room is none or every layer in layers { timing.is_flexible(layer) }
+  claim if succeeds and room is none {
+    any layer in layers { not timing.is_flexible(layer) }
+  }
+
+  // Music that loops beneath a voice stops just when the voice does, and the voice isn't cut.
+  claim if succeeds {
+    result.size == layers.size and every index, layer in layers {
+      if timing.is_flexible(layer) {
+        result[index].length == end
+      } else {
+        timing.lasts(layer, result[index].length)
+      }
+    }
+  }
+
   fixed = layers.map(layer => @build_if_fixed(layer))
+  prove every index, layer in layers { is_built_if_fixed(timing, layer, fixed[index]) }
   length = fixed.filter_map(clip => clip?.length).max() else room
+  prove if length is some(given) { given == end }
+  prove (length is none) == (room is none and every layer in layers { timing.is_flexible(layer) })
   if length is none and layers.size > 1 { fail Misfit.only_flexible_layers }
 
   var all = List<Clip>()
-  for index, layer in layers { all.push(fixed[index] else @build(layer, length)) }
-  clips.overlay(all)
+  for index, layer in layers {
+    invariant all.size == index and (index == 0 or length is not none)
+    invariant every done, clip in all { clip.length == (fixed[done]?.length else end) }
+
+    all.push(fixed[index] else @build(layer, length))
+  }
+
+  all
 }
 
 // The one flexible item gets the room that the fixed ones leave, and what crossfades win back.
 fn Assembler.sequence(edit self, items: [Item], room: Millis?) -> Clip {
+  spec timing = (old @catalog).timing()
+  spec whole = Expression { at: 0, form: :sequence(items) }
+  proved require room is none or timing.is_flexible(whole)
+  claim if succeeds { timing.fits(whole, room, result.length) }
+
   fixed = items.map(item => @build_if_fixed(item.expression))
+  prove every index, item in items { is_built_if_fixed(timing, item.expression, fixed[index]) }
   if fixed.count(clip => clip is none) > 1 { fail Misfit.several_flexible_items }
 
   overlap = items.sum(
     item => i128(if item.crossfade is some(ramp) { @lengths.evaluate(ramp.length) } else { 0 })
   )
+  prove overlap == items.sum(item => timing.overlap(item))
   taken = fixed.sum(clip => i128(clip?.length else 0)) - overlap
+  prove taken == fixed.sum(clip => clip?.length else 0) - overlap
   left: Millis? = if room is some(length) { room_left(length, taken) } else { none }
 
   var sequence = clips.Sequence()
   for index, item in items {
+    invariant sequence.end
+      == fixed[..index].sum(clip => clip?.length else 0)
+        + fixed[..index].count(clip => clip is none) * (left else 0)
+        - items[..index].sum(done => timing.overlap(done))
+    invariant if room is none {
+      sequence.end
+          == items[..index].sum(done => timing.length(done.expression) - timing.overlap(done))
+        and every done in items[..index] { timing.decides_item(done) }
+    }
+
     clip = fixed[index] else @build(item.expression, left)
     if item.crossfade is some(ramp) {
       crossfade = Crossfade { length: @lengths.evaluate(ramp.length), shape: ramp.shape }
@@ -118,11 +201,22 @@ fn Assembler.sequence(edit self, items: [Item], room: Millis?) -> Clip {
     }
   }
 
+  prove if room is not none { fixed.count(clip => clip is none) == 1 }
   sequence.finish()
 }
 
 fn Assembler.build_if_fixed(edit self, expression: Expression) -> Clip? {
+  claim if succeeds { is_built_if_fixed(@catalog.timing(), expression, result) }
+
   if @catalog.is_flexible(expression) { none } else { @build(expression, none) }
+}
+
+spec fn is_built_if_fixed(timing: Timing, expression: Expression, built: Clip?) -> Bool {
+  if built is some(clip) {
+    timing.lasts(expression, clip.length)
+  } else {
+    timing.is_flexible(expression)
+  }
 }
 
 fn room_left(room: Millis, taken: i128) -> Millis {

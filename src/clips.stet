@@ -129,7 +129,7 @@ spec fn Crossfade.gain(self, direction: Direction, elapsed: Int) -> [Gain] {
 }
 
 // Clips that play one after another, and the time at which the last ends.
-pub type Sequence { parts: List<Part> = [], end: Millis = 0 }
+pub type Sequence { parts: List<Part> = [], pub readonly end: Millis = 0 }
   claim @end == if @parts.last() is some(last) { last.at + last.clip.length } else { 0 }
   // No item plays on after the last one.
   claim every part in @parts { part.at + part.clip.length <= @end }

@@ -8,7 +8,7 @@ import ./syntax { Expression, Item, Name, Time, Trim }
 import ./misfit { Misfit }
 
 pub type Lengths {
-  catalog: read Catalog,
+  pub readonly catalog: read Catalog,
   known: Map<Text, Millis> = Map(),
   waiting: List<Text> = [],  // The segments being measured, each of which needs the next.
 }

@@ -103,7 +103,7 @@ fn Parser.operand(edit self) -> Expression {
 }
 
 // One or more expressions in braces, with or without commas.
-fn Parser.layers(edit self) -> List<Expression> {
+fn Parser.layers(edit self) -> syntax.Layers {
   @require_symbol("\{")
   var layers = List<Expression>()
   loop {

@@ -19,11 +19,13 @@ pub type Form =
   | named(Text)
   | silence
   | sequence(List<Item>)
-  | overlay(List<Expression>)
+  | overlay(Layers)
   | excerpt(Expression, Trim)
   | looped(Expression)
   | fade(Expression, Direction, Ramp)
   | volume(Expression, Percent)
+
+pub type Layers = List<Expression> where it.size > 0
 
 // A sequence's first item has no crossfade.
 pub data Item { crossfade: Ramp?, expression: Expression }

@@ -2,7 +2,7 @@
 // proved against, so it shares none of their code.
 part proofs/timing
 
-import ./millis { max_millis }
+import ./millis { Millis, max_millis }
 import ./syntax { Definition, Expression, Item, Term, Time }
 
 // Whether this has no length of its own, given the names that have none.
@@ -67,6 +67,11 @@ pub spec fn Timing.lasts(self, expression: Expression, length: Int) -> Bool {
   @decides(expression) and @length(expression) == length
 }
 
+// Something flexible fills the room that it's given, and anything else lasts its own length.
+pub spec fn Timing.fits(self, expression: Expression, room: Millis?, length: Int) -> Bool {
+  if room is some(given) { length == given } else { @lasts(expression, length) }
+}
+
 pub spec fn Timing.comes_to(self, time: Time, value: Int) -> Bool {
   @decides_time(time) and @value(time) == value
 }
@@ -104,6 +109,11 @@ pub spec fn Timing.length(self, expression: Expression) -> Int {
 }
 
 pub spec fn Timing.longest_fixed(self, layers: [Expression]) -> Int {
+  claim result >= 0
+  claim every layer in layers { stretches(layer, @flexible) or @length(layer) <= result }
+  claim result == 0
+    or any layer in layers { not stretches(layer, @flexible) and @length(layer) == result }
+
   last = layers.last() else return 0
   earlier = @longest_fixed(layers[..layers.size - 1])
   if stretches(last, @flexible) { earlier } else { max(earlier, @length(last)) }
