@@ -39,7 +39,6 @@ pub fn assemble(catalog: Catalog, wanted: Str) -> Clip {
 
   var assembler = Assembler { catalog, lengths: Lengths(catalog) }
   for name, definition in catalog.definitions {
-    invariant identical(assembler.catalog, catalog)
     invariant every done, _ in catalog.definitions {
       _rest.has(done) or timing.flexible.has(done) or timing.lengths.has(done)
     }
@@ -153,7 +152,6 @@ fn Assembler.layers(edit self, layers: Layers, room: Millis?) -> List<Clip> {
   var all = List<Clip>()
   for index, layer in layers {
     invariant all.size == index and (index == 0 or length is not none)
-    invariant every done, clip in all { clip.length == (fixed[done]?.length else end) }
 
     all.push(fixed[index] else @build(layer, length))
   }

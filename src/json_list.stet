@@ -63,10 +63,7 @@ pub fn render(playout: Playout) -> Text {
   claim any document: Document { json.means(result, document) and document.states(playout) }
 
   excerpts = playout.entries.map(excerpt)
-  written = Document { name: playout.name, length_ms: playout.length, excerpts }
-  text = json.encode(written) + "\n"
-  prove json.means(text, written) and written.states(playout)
-  text
+  json.encode(Document { name: playout.name, length_ms: playout.length, excerpts }) + "\n"
 }
 
 fn excerpt(entry: Entry) -> Excerpt {

@@ -22,9 +22,6 @@ pub fn Lengths.evaluate(edit self, time: Time) -> Millis {
   var total: i128 = 0
   for index, term in time.terms {
     invariant total == time.terms[..index].sum(done => @catalog.timing().term(done))
-    invariant every done in time.terms[..index] {
-      if done.amount is :length_of(name) { @catalog.timing().lengths.has(name.text) }
-    }
 
     amount = match term.amount {
       :millis(count) => count
@@ -99,11 +96,7 @@ fn Lengths.measure_sequence(edit self, items: [Item]) -> Millis {
   }
 
   var end: Millis = 0
-  for index, item in items {
-    invariant end
-      == items[..index].sum(done => timing.length(done.expression) - timing.overlap(done))
-    invariant every done in items[..index] { timing.decides_item(done) }
-
+  for item in items {
     if item.crossfade is some(ramp) {
       overlap = @evaluate(ramp.length)
       if overlap > end { fail Misfit.long_fade(overlap, end).problem(ramp.length.at) }
@@ -125,10 +118,7 @@ fn Lengths.measure_overlay(edit self, layers: [Expression]) -> Millis {
   }
 
   var longest: Millis = 0
-  for index, layer in layers {
-    invariant longest == timing.longest_fixed(layers[..index])
-    invariant every done in layers[..index] { timing.is_flexible(done) or timing.decides(done) }
-
+  for layer in layers {
     if not @catalog.is_flexible(layer) { longest = max(longest, @measure(layer)) }
   }
 

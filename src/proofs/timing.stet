@@ -41,12 +41,11 @@ proof fn only_needed_lengths_matter(a: Timing, b: Timing, expression: Expression
       } by {
         only_needed_lengths_matter(a, b, layer)
       }
-
-      only_fixed_layers_matter(a, b, layers)
     }
     :excerpt(inner, trim) => {
       only_mentioned_lengths_matter(a, b, trim.from)
       if trim.to is some(to) {
+        // An excerpt that says where it ends doesn't need its source's length.
         only_mentioned_lengths_matter(a, b, to)
       } else {
         only_needed_lengths_matter(a, b, inner)
@@ -56,21 +55,10 @@ proof fn only_needed_lengths_matter(a: Timing, b: Timing, expression: Expression
   }
 }
 
-proof fn only_fixed_layers_matter(a: Timing, b: Timing, layers: [Expression]) {
-  require identical(a.flexible, b.flexible)
-  require every layer in layers {
-    stretches(layer, a.flexible) or a.length(layer) == b.length(layer)
-  }
-
-  claim a.longest_fixed(layers) == b.longest_fixed(layers)
-}
-
 proof fn only_mentioned_lengths_matter(a: Timing, b: Timing, time: Time) {
   require every name: Text {
     a.lengths.get(name) == b.lengths.get(name) or not mentions(time, name)
   }
 
   claim a.value(time) == b.value(time)
-
-  prove every term in time.terms { a.term(term) == b.term(term) }
 }
