@@ -130,6 +130,18 @@ test "a time that can't be worked out is rejected" {
     == ":1:28: `a` has no length of its own"
 }
 
+test "a length past the longest time is rejected, wherever it's reached" {
+  all = "silence for 9007199254740991ms"
+  body = each(
+    "sequence \{ {all}, voix }",
+    "sequence \{ {all}, crossfade 99ms, voix }",
+    "sequence \{ {all}, voix, silence } for 1s",
+    "sequence \{ silence, crossfade 101ms, voix } for 9007199254740991ms",
+    "overlay \{ {all}, silence from 1ms }",
+  )
+  expect compiled("show main = {body}").ends_with("too long to count in exact milliseconds")
+}
+
 test "segments whose lengths depend on each other are rejected, even if they aren't played" {
   script = """
     segment a = tapis looped for length(b)

@@ -33,3 +33,10 @@ test "hours are only written when there are some" {
 }
 
 test "a time reads back as it was written" (time: Millis) { expect parse(clock(time)) == time }
+
+test "a time in seconds is exact, and any digit past the milliseconds is refused" (time: Millis) {
+  seconds = "{time / 1000}{each(".", ",")}{(time % 1000).zero_pad(3)}"
+  expect parse("{seconds}s") == time
+  expect parse("{seconds.trim_suffix("0").trim_suffix("0")}s") == time
+  expect parse("{seconds}{each("1", "09", "500")}s") fails :too_fine
+}

@@ -50,6 +50,21 @@ echo 'the deepest edit, and one more'
 echo 'the deepest groups'
 { echo 'show all ='; repeat 3998 'sequence {'; echo voix; repeat 3998 '}'; } | expect_excerpts 1
 
+echo 'the longest chain of lengths, measured from inside the deepest groups'
+{
+  echo 'show all ='; repeat 3995 'sequence {'; echo 'voix for length(s3998)'; repeat 3995 '}'
+  # These play the show, so it's built before any is measured. That makes them 4,000 levels deep.
+  repeat 3998 'segment s%d = all for length(s%d)'
+  echo 'segment s0 = voix'
+} | expect_excerpts 1
+
+echo 'a long ring of lengths'
+{
+  repeat 3000 'segment s%d = voix for length(s%d)'
+  echo 'segment s0 = voix for length(s3000) show all = voix'
+} | expect_exit 1
+grep -q 'these lengths depend on each other' err
+
 echo 'each way to nest far too deep'
 { echo 'show all = voix'; repeat 200000 'from 0s'; } | expect_too_deep
 { echo 'show all ='; repeat 200000 'sequence {'; } | expect_too_deep
