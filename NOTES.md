@@ -8,6 +8,8 @@
   rejected. A loop that's given no length ends with the voice.
 - Should a trim past the end, or a fade longer than what it fades, be shortened to fit? It's
   rejected, since the mistake would otherwise first be noticed on air.
+- Should a flexible segment that nothing uses get a script rejected, if it could never be played?
+  `sequence { silence, tapis looped }` is one. It's only rejected once something uses it.
 
 ## Rules that must always hold
 1. No excerpt reaches outside its recording.
@@ -24,6 +26,7 @@
   is checked at each length that it's used at.
 - A segment can't contain itself, even in a part that's trimmed away.
 - A part can use the `length` of the segment that it's in, as long as it doesn't decide that length.
+  One that cancels out still counts, so x can't be `a from length(x) to length(x) + 5s`.
 - Something flexible can't be looped or have its `length` taken.
 - A crossfade can't be longer than either neighbor, and fades only those two. Fades may overlap, and
   then they multiply.
@@ -31,8 +34,8 @@
 - An excerpt at `volume 0%` is still listed, and a volume may be over 100%.
 - Excerpts that start together are listed in the order that they were written in. Adjacent excerpts
   are never merged.
-- A file name is passed on as it's written. Two recordings that spell it the same way must declare
-  the same duration.
+- A file name is passed on as it's written, except that the table shows a control character as �.
+  Two recordings that spell it the same way must declare the same duration.
 - Keywords can't be names, including `silence`, `sequence` and `volume`.
 - A time is at most 2^53 − 1 ms, which any JSON reader keeps exact. Edits, groups and names may nest
   4,000 levels deep, so that the stack can't run out.

@@ -153,6 +153,12 @@ test "segments whose lengths depend on each other are rejected, even if they are
     == ":1:53: these lengths depend on each other: main -> main"
 }
 
+test "a length that cancels out still counts as deciding" {
+  expect compiled("show main = voix from length(main) to length(main) + 5ms")
+    == ":1:30: these lengths depend on each other: main -> main"
+  expect compiled("show main = voix from length(main) for 5ms") == "0 voix 5..10"
+}
+
 test "a part can use the length of its own segment, if it doesn't decide that length" {
   expect compiled(`show main = overlay { voix, tapis for length(main) - 5ms } for 20ms`)
     == "0 voix 0..20, 0 tapis 0..15"

@@ -52,6 +52,14 @@ test "the list as JSON" with scenarios {
   with_tool(() => { expect run_command("in --json") == CommandResult { stdout } })
 }
 
+test "a file name is exact in JSON, and can't break the table" with scenarios {
+  input = "recording a = \"C:\\son\t1.wav\" 1s show b = a"
+  with_tool(() => {
+    expect run_command("--json", input: input).stdout.contains(`"file":"C:\\son\t1.wav"`)
+    expect run_command("", input: input).stdout.ends_with("  C:\\son\u{fffd}1.wav\n")
+  })
+}
+
 test "a segment can be listed alone" with scenarios {
   with_tool(() => {
     expect run_command("in --segment édito").stdout.starts_with("édito lasts 0:50.000\n")
