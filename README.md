@@ -113,20 +113,52 @@ fade's gain is its level, and an equal-power fade's is sin(level × 90°).
 
 ## What's proved, and what's tested
 
-The compiler parses a script, resolves it into an edit whose lengths are all known, flattens that,
-and prints the result. These are proved of every resolved edit:
+The compiler parses a script, works out its lengths, assembles it from edits, flattens those, and
+prints the result. The proofs cover the runs that finish, and don't limit time or memory.
 
-- No excerpt reaches outside its recording's declared duration, and no curve outside its excerpt.
-- At every millisecond, the flattened list plays just what the edit describes: the same recordings,
-  at the same offsets, at the same point of each fade. src/meaning.stet defines that.
-- The list is in order of start times.
+**Lengths** are proved for every script that's accepted, starting from its parsed definitions.
+src/timing.stet defines them.
+
+- Each segment is built to the length that its definition comes to, and `length(x)` gives that same
+  length. Sums and differences of times are exact.
+- No segment that has a length of its own depends on that length, directly or through others, even
+  if it isn't played.
+- A flexible part exactly fills the time that it's given, and is never built without one. Beneath a
+  voice, it ends just when the longest fixed layer does.
+
+**Each edit** is proved for whatever it's given. src/meaning.stet defines how edits sound.
+
 - A trim is accepted just when it lies inside what it trims, and what it keeps sounds as it did
   before, fades included.
-- A loop repeats without gaps for the length that it's given, and an overlay lasts as long as its
-  longest layer.
+- A loop repeats without gaps for the length that it's given.
+- A fade is accepted just when it fits. A fade or a volume adds its gain to all that's heard, and
+  moves nothing.
+- An overlay plays each layer once from its start, and lasts as long as the longest.
+- A sequence's next item starts just when the others end, or earlier by the length of its crossfade.
+  A crossfade fades its two neighbors in step, and nothing else.
 
-That a flexible part exactly fills the time that it's given is checked on every run.
+**The list** is proved for every assembled edit.
 
-The rest is only tested: reading scripts and times, resolving lengths and rejecting those that depend
-on each other, placing items, layers, fades and crossfades, and printing. Generated scripts are
-compared, one millisecond at a time, with a separate model that splices tape (src/compiler.tests).
+- No excerpt reaches outside its recording's declared duration, and no curve outside its excerpt.
+- At every millisecond, the list plays just what the edit describes: the same recordings, at the
+  same offsets, at the same point of each fade.
+- The list is in order of start times.
+- The JSON states that list exactly. Moving steadily between a curve's printed levels gives the
+  original fade's level at each millisecond, however it was trimmed.
+
+**Checked on every run:** that each definition is taken once, after those that it plays. A library
+works out that order, and the proofs about lengths rely on it.
+
+**Only tested:**
+
+- Reading scripts and times, collecting their definitions, and the command line.
+- That a correct script is accepted, and what's said about a wrong one.
+- That assembling passes each edit the parts, times, shape and volume that the script wrote. The
+  proofs only show that the lengths come out right.
+- Where the list splits its excerpts, and the order of those that start together.
+- The table. Its levels come from the same proved function as the JSON's, and reducing them to
+  fractions is proved exact, but writing its rows isn't proved.
+
+For those, src/compiler.tests compares the table and the JSON of generated scripts, byte for byte,
+with a separate model that splices tape (src/model/). The scripts use every edit, and some have
+segments that refer to each other or to themselves. Both have to reject the same scripts.
