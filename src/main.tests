@@ -33,6 +33,13 @@ test "the show is listed, from a file or standard input" with scenarios {
   })
 }
 
+test "a comment ends at a carriage return" with scenarios {
+  input = "recording a = \"a.wav\" 1:00\rshow b = a  # le début\r  to 10s\r"
+  with_tool(() => {
+    expect run_command("", input: input).stdout.starts_with("b lasts 0:10.000\n")
+  })
+}
+
 const example: [u8] = embed "../examples/matinale.radio"
 const example_list: [u8] = embed "../examples/matinale.txt"
 
