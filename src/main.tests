@@ -40,6 +40,42 @@ test "a comment ends at a carriage return" with scenarios {
   })
 }
 
+// Each ends in a different way: in a comment, in an open quote, or in neither.
+const lines: List<Text> = [
+  "from 1s",
+  "fade out 2s  # doux",
+  "# volume\u{a0}0%\t«\u{202f}muet\u{202f}»",
+  "to 2min",
+  `recording c = "c.wav`,
+  `" 1s`,
+]
+
+// All that Unicode says must end a line.
+const line_ends: List<Text> = [
+  "\n",
+  "\r\n",
+  "\r",
+  "\u{b}",
+  "\u{c}",
+  "\u{85}",
+  "\u{2028}",
+  "\u{2029}",
+]
+
+test "how its lines end changes neither a script's list nor its mistake" (choices: List<(u8, u8)>)
+    with scenarios {
+  var plain = `recording a = "a.wav" 1:00 show b = a`
+  var mixed = copy plain
+  for (line_end, line) in choices {
+    plain += "\n" + lines[line % lines.size]
+    mixed += line_ends[line_end % line_ends.size] + lines[line % lines.size]
+  }
+
+  with_tool(() => {
+    expect run_command("", input: mixed) == run_command("", input: plain)
+  })
+}
+
 const example: [u8] = embed "../examples/matinale.radio"
 const example_list: [u8] = embed "../examples/matinale.txt"
 
