@@ -36,6 +36,8 @@
   are never merged.
 - A file name is passed on as it's written, except that the table shows a control character as �.
   Two recordings that spell it the same way must declare the same duration.
+- A line ends at LF, CR LF, CR or any other line break of Unicode's (VT, FF, NEL, LS and PS). So does
+  a comment, and a file name can't hold one.
 - Keywords can't be names, including `silence`, `sequence` and `volume`.
 - A time is at most 2^53 − 1 ms, which any JSON reader keeps exact. Edits, groups and names may nest
   4,000 levels deep, so that the stack can't run out.

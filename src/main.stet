@@ -24,10 +24,23 @@ data Options {
 
 Options is cli.Cli { script as "SCRIPT", segment as "-s --segment NAME" }
 
+// CR LF comes before CR, so that it counts as one.
+const other_line_ends: List<Text> = [
+  "\r\n",
+  "\r",
+  "\u{b}",
+  "\u{c}",
+  "\u{85}",
+  "\u{2028}",
+  "\u{2029}",
+]
+
+// Makes every line end a LF, which is all that comments, quotes and line numbers look for.
 fn read_script(file: cli.File?) -> Text? {
   bytes = io.reader_or_stdin(file?.path()).read_all()
-  text = try bytes.utf8()
-  text.trim_prefix("\u{feff}")
+  var text: Text = (try bytes.utf8()).trim_prefix("\u{feff}")
+  for line_end in other_line_ends { text = text.replace(line_end, "\n") }
+  text
 }
 
 // Prints the message on standard error, with any control characters escaped, and returns the code.
