@@ -153,6 +153,19 @@ test "segments whose lengths depend on each other are rejected, even if they are
     == ":1:53: these lengths depend on each other: main -> main"
 }
 
+test "flexible segments whose lengths depend on each other are rejected, even if they aren't used" {
+  script = """
+    segment a = sequence \{ tapis looped, silence for length(b) }
+    segment b = sequence \{ voix looped, silence for length(a) }
+    show main = voix
+    """
+  expect compiled(script).ends_with("has no length of its own")
+  expect compiled(`segment a = sequence { silence, tapis looped } show main = voix`)
+    .starts_with(":1:13: the lengths of this sequence's flexible items depend only on each other")
+  expect compiled(`segment a = overlay { voix looped, tapis looped } looped show main = voix`)
+    .starts_with(":1:13: the lengths of these layers depend only on each other")
+}
+
 test "a length that cancels out still counts as deciding" {
   expect compiled("show main = voix from length(main) to length(main) + 5ms")
     == ":1:30: these lengths depend on each other: main -> main"
