@@ -22,11 +22,25 @@ pub data Step { shape: Text, from: Int, to: Int, out_of: Int }
 
 pub data Studio { watch: Stopwatch }
 
-// Whether every segment that has a length of its own can be spliced.
+// Whether every segment can be spliced, at some length if it's flexible.
 pub fn Studio.accepts_all(self) -> Bool {
-  script = @watch.script
-  every index in 0..script.segments.size {
-    script.is_flexible(:named(index)) or @splice(:named(index), none) is not none
+  every index in 0..@watch.script.segments.size {
+    @splice(:named(index), @enough_room(:named(index))) is not none
+  }
+}
+
+// Adds up all that has to fit in a part, so that more room wouldn't help.
+fn Studio.enough_room(self, part: Edit) -> Int {
+  if not @watch.script.is_flexible(part) { return @length(part) else 0 }
+
+  match part {
+    :named(index) => @enough_room(@watch.script.segments[index])
+    :skip(inner, _) | :volume(inner, _) => @enough_room(inner)
+    :fade_in(inner, ramp) | :fade_out(inner, ramp) =>
+      @enough_room(inner) + (@watch.time(ramp.length) else 0)
+    :overlay(layers) => layers.sum(layer => @enough_room(layer))
+    :sequence(items) => items.sum(item => @enough_room(item.part) + (@overlap(item) else 0))
+    else => 0
   }
 }
 
