@@ -8,8 +8,6 @@
   rejected. A loop that's given no length ends with the voice.
 - Should a trim past the end, or a fade longer than what it fades, be shortened to fit? It's
   rejected, since the mistake would otherwise first be noticed on air.
-- Should a flexible segment that nothing uses get a script rejected, if it could never be played?
-  `sequence { silence, tapis looped }` is one. It's only rejected once something uses it.
 
 ## Rules that must always hold
 1. No excerpt reaches outside its recording.
@@ -22,8 +20,8 @@
 
 ## Other rules
 - Only a script's first mistake is reported.
-- Every segment with a length of its own is checked, even if the show doesn't use it. A flexible one
-  is checked at each length that it's used at.
+- Every segment is checked, even if the show doesn't use it. A flexible one is checked at each length
+  that it's used at. If nothing uses it, it's checked at half the longest time, about 142,000 years.
 - A segment can't contain itself, even in a part that's trimmed away.
 - A part can use the `length` of the segment that it's in, as long as it doesn't decide that length.
   One that cancels out still counts, so x can't be `a from length(x) to length(x) + 5s`.

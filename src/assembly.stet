@@ -5,7 +5,7 @@ import ./catalog { Catalog }
 import ./clips { Clip, Crossfade }
 import ./curves { Fade }
 import ./lengths { Lengths }
-import ./millis { Millis }
+import ./millis { Millis, max_millis }
 import ./problem { Problem }
 import ./syntax { Expression, Item, Layers, Trim }
 import ./misfit { Misfit }
@@ -22,8 +22,7 @@ type Assembler {
     (room else @catalog.timing().lengths.get(name)) == clip.length
   }
 
-// Returns the clip of this name. All the definitions that have a length of their own are checked,
-// even those that it doesn't use.
+// Returns the clip of this name. All the definitions are checked, even those that it doesn't use.
 pub fn assemble(catalog: Catalog, wanted: Str) -> Clip {
   require catalog.definitions.has(wanted)
 
@@ -46,7 +45,20 @@ pub fn assemble(catalog: Catalog, wanted: Str) -> Clip {
     if not catalog.is_flexible(definition.body) { _ = assembler.named(name, none) }
   }
 
+  assembler.check_unused()
   assembler.named(wanted, none)
+}
+
+// Room for any fade or fixed item in a real script, which leaves as much again for a `from` to add.
+const ample_room: Millis = max_millis / 2
+
+// A flexible segment that nothing uses hasn't been given a length. It's built with room to spare,
+// which finds the mistakes that it would have at every length.
+fn Assembler.check_unused(edit self) {
+  used = Set.of(@built.keys().map(((name, _)) => name))
+  for name, definition in @catalog.definitions {
+    if not used.has(name) and @catalog.is_flexible(definition.body) { _ = @named(name, ample_room) }
+  }
 }
 
 // A flexible expression fills `room` exactly, and is rejected if there's none. No other is given

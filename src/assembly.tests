@@ -73,8 +73,21 @@ test "one flexible segment fits each place that it's used in" {
     == ":1:28: can't fade for 0:00.005 in something that lasts 0:00.004 (as used on line 2)"
 }
 
-test "a flexible segment is only checked where it's used" {
-  expect compiled("segment a = tapis for 0s looped show main = voix") == "0 voix 0..100"
+test "a flexible segment that isn't used is rejected just when no length could fit it" {
+  expect compiled("segment a = tapis for 0s looped show main = voix")
+    == ":1:26: can't loop something that lasts no time"
+
+  body = each(
+    "tapis looped fade in 24h from 24h",
+    `sequence { voix, crossfade 100ms, silence }`,
+    `overlay { voix looped, tapis looped }`,
+  )
+  expect compiled("segment a = {body} show main = voix") == "0 voix 0..100"
+}
+
+test "a flexible segment that's used is only checked at the lengths that it's given" {
+  longest = "9007199254740991ms"
+  expect compiled("segment a = silence fade in {longest} show main = a for {longest}") == ""
 }
 
 test "a sequence's flexible item takes what the others leave" {
