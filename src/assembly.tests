@@ -235,6 +235,10 @@ test "a segment that's measured before it's built has its mistake reported" {
       `sequence { tapis crossfade 41ms voix }`,
       ":2:28: can't fade for 0:00.041 in something that lasts 0:00.040",
     ),
+    (
+      `sequence { voix tapis crossfade 1s voix }`,
+      ":2:33: can't fade for 0:01.000 in something that lasts 0:00.040",
+    ),
   )
   expect compiled("show main = silence for length(a) segment a = overlay \{\n{body}, main }")
     == expected
