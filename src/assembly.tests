@@ -243,3 +243,19 @@ test "a segment that's measured before it's built has its mistake reported" {
   expect compiled("show main = silence for length(a) segment a = overlay \{\n{body}, main }")
     == expected
 }
+
+test "measuring a sequence and building it give the same length, or the same mistake" {
+  var items = "silence for {each(0, 2, 5)}ms"
+  for _ in 0..2 {
+    join = each(",", "crossfade 2ms", "crossfade 4ms", "crossfade 9ms")
+    items += " {join} silence for {each(0, 2, 5)}ms"
+  }
+
+  script = "segment a = sequence \{ {items} } show main = silence for length(a)"
+  catalog = Catalog(parser.parse(script).definitions)
+  :excerpt(_, trim) = catalog.definitions["main"].body.form else panic("not an excerpt")
+  var lengths = Lengths(catalog)
+  measured = "{lengths.evaluate(try trim.to)}" catch problem { "{problem}" }
+  built = "{assemble(catalog, "a").length}" catch problem { "{problem}" }
+  expect (items, measured) == (items, built)
+}
