@@ -95,16 +95,21 @@ fn Lengths.measure_sequence(edit self, items: [Item]) -> Millis {
     every item in items { timing.decides_item(item) }
   }
 
-  var end: Millis = 0
+  var end: Millis = 0, previous: Millis = 0
   for item in items {
+    length = @measure(item.expression)
     if item.crossfade is some(ramp) {
       overlap = @evaluate(ramp.length)
-      if overlap > end { fail Misfit.long_fade(overlap, end).problem(ramp.length.at) }
+      shorter = min(previous, length)
+      if overlap > shorter {
+        fail Misfit.long_fade(overlap, shorter).problem(ramp.length.at)
+      }
 
       end -= overlap
     }
 
-    end = clips.end_of(end, @measure(item.expression))
+    end = clips.end_of(end, length)
+    previous = length
   }
 
   end
