@@ -49,6 +49,10 @@ test "a trim far into a loop skips the repeats before it" {
   expect summary(endless.excerpt(max_millis - 4, max_millis)) == ["0 a 7..10", "3 a 0..1"]
 }
 
+test "a loop of silence is listed at once, however long it is" {
+  expect summary(clips.silence(1).looped(max_millis)).is_empty()
+}
+
 test "edits that don't fit are refused" {
   expect tape("a", 10).excerpt(0, 11) fails :past_the_end(11, 10)
   expect tape("a", 10).excerpt(6, 5) fails :backward(6, 5)
