@@ -1,6 +1,7 @@
 // Compares the compiler with the model in model/, on scripts that are made up at random.
 import random
 import ./json_list
+import ./millis { max_millis }
 import ./model/author { Author }
 import ./model/cue_sheet { CueSheet }
 import ./model/scripts { Script }
@@ -59,6 +60,20 @@ test "both lists are what spliced tape gives, and the same scripts are rejected"
   var writer = Author { rng: random.new(seed) }
   unit = try writer.rng.choice(units)
   _ = grow_script(edit writer, 60, unit)
+}
+
+// A loop may only take time for what it lists, even if it was a trim that left it nothing to play.
+test "whatever the model hears nothing of can be looped for the longest time" (seed: u64) {
+  var writer = Author { rng: random.new(seed) }
+  script = grow_script(edit writer, 30, 1)
+  studio = Studio { watch: Stopwatch(script) }
+  for index in 0..script.segments.size {
+    heard = studio.splice(:named(index), none) else continue
+    from = heard.find_where(sounds => sounds.is_empty()) else continue
+    to = from + (heard[from..].find_where(sounds => not sounds.is_empty()) else heard.size - from)
+    show = "show pause = s{index} from {from}ms to {to}ms looped from 1ms to {max_millis}ms"
+    expect compile(script.text(1) + show).entries.is_empty()
+  }
 }
 
 type Verdict = accepted | contains_itself | circular | other_mistake
