@@ -73,6 +73,7 @@ pub fn flatten(clip: Clip) -> List<Entry> {
 // trimmed away is never expanded.
 fn add_entries(edit entries: List<Entry>, clip: Clip, window: Window, curves: [Curve]) {
   proved require window.offset + window.length <= clip.length
+  claim entries.size > (old entries).size or identical(entries, old entries)
   claim every time: Int {
     played(entries, time) == played(old entries, time) + shown(clip, window, curves, time)
   }
@@ -113,6 +114,7 @@ fn add_entries(edit entries: List<Entry>, clip: Clip, window: Window, curves: [C
 // Adds what the window shows of an endless loop of `body`.
 fn add_repeats(edit entries: List<Entry>, body: Clip, window: Window, curves: [Curve]) {
   proved require body.length > 0
+  claim entries.size > (old entries).size or identical(entries, old entries)
   claim every time: Int {
     played(entries, time)
       == played(old entries, time)
@@ -135,9 +137,37 @@ fn add_repeats(edit entries: List<Entry>, body: Clip, window: Window, curves: [C
     }
 
     if window.onto_part(repeat * body.length, body.length) is some(visible) {
+      count = entries.size
       add_entries(edit entries, body, visible, curves)
+
+      // If a whole repeat adds nothing, neither will the rest, and there may be billions of them.
+      if visible.length == body.length and entries.size == count {
+        prove every time: Int {
+          heard(body, window.offset_at(time) % body.length, gains_at(curves, time)).is_empty()
+        } by {
+          is_always_silent(
+            body,
+            visible,
+            curves,
+            window.offset_at(time) % body.length,
+            gains_at(curves, time),
+          )
+        }
+
+        return
+      }
     }
   }
+}
+
+// A clip that's silent under some curves is silent under any gains.
+proof fn is_always_silent(clip: Clip, whole: Window, curves: [Curve], offset: Int, gains: [Gain]) {
+  require whole.offset == 0, whole.length == clip.length
+  require shown(clip, whole, curves, whole.start + offset).is_empty()
+  claim heard(clip, offset, gains).is_empty()
+
+  meaning.outer_gains_only_multiply(clip, offset, gains_at(curves, whole.start + offset), [])
+  meaning.outer_gains_only_multiply(clip, offset, gains, [])
 }
 
 fn curves_during(curves: [Curve], excerpt: Window) -> List<Curve> {
