@@ -183,6 +183,13 @@ pub fn Sequence.crossfade_to(edit self, take clip: Clip, crossfade: Crossfade) {
     }
   }
 
+  // The clip alone is now the last item, so it's all that the next crossfade will fade out.
+  claim if succeeds {
+    @parts.last() is some(last) and last.at == start and every offset: Int {
+      heard(last.clip, offset, []) == heard(old clip, offset, crossfade.gain(:rising, offset))
+    }
+  }
+
   Crossfade { length, shape } = crossfade
   edit previous = @parts[@parts.size - 1].clip
   shorter = min(previous.length, clip.length)
