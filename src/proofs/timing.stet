@@ -32,7 +32,6 @@ proof fn only_needed_lengths_matter(a: Timing, b: Timing, expression: Expression
         a.length(item.expression) - a.overlap(item) == b.length(item.expression) - b.overlap(item)
       } by {
         only_needed_lengths_matter(a, b, item.expression)
-        if item.crossfade is some(ramp) { only_mentioned_lengths_matter(a, b, ramp.length) }
       }
     }
     :overlay(layers) => {
