@@ -52,7 +52,8 @@ matinale lasts 1:06.500
 ## Scripts
 
 A script has these definitions, in any order. Line breaks mean nothing, commas between items are
-optional, and `#` begins a comment. A name is a letter, and then letters, digits, `_` or `-`.
+optional, and `#` begins a comment, which runs to the end of its line. A name is a letter, and then
+letters, digits, `_` or `-`.
 
 | Definition | |
 |-|-|
@@ -116,8 +117,8 @@ fade's gain is its level, and an equal-power fade's is sin(level × 90°).
 The compiler parses a script, works out its lengths, assembles it from edits, flattens those, and
 prints the result. The proofs cover the runs that finish, and don't limit time or memory.
 
-**Lengths** are proved for every script that's accepted, starting from its parsed definitions.
-src/timing.stet defines them.
+**Lengths** are proved for every script that's accepted, once its definitions have been parsed and
+collected. src/timing.stet defines them.
 
 - Each segment is built to the length that its definition comes to, and `length(x)` gives that same
   length. Sums and differences of times are exact.
@@ -153,8 +154,10 @@ works out that order, and the proofs about lengths rely on it.
 
 - Reading scripts and times, collecting their definitions, and the command line.
 - That a correct script is accepted, and what's said about a wrong one.
-- That assembling passes each edit the parts, times, shape and volume that the script wrote. The
-  proofs only show that the lengths come out right.
+- That flexible segments whose lengths depend on each other are rejected.
+- That assembling passes each edit the parts, times, shape and volume that the script wrote, and that
+  a flexible part's fade out finishes at its `to` or `for`. The proofs only show that the lengths
+  come out right.
 - Where the list splits its excerpts, and the order of those that start together.
 - The table. Its levels come from the same proved function as the JSON's, and reducing them to
   fractions is proved exact, but writing its rows isn't proved.
