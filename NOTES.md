@@ -1,19 +1,7 @@
 # Notes
 
 ## Open questions
-- SPEC.md gives no input or output format. README.md describes the ones chosen. Does the station's
-  playout system need another? Keywords and messages are in English, and names may be in French.
-- When a loop is told to last as long as the overlay that it's in, and a voice is there too, do
-  their lengths "depend only on each other"? Any length from the voice's upward would fit, so it's
-  rejected. A loop that's given no length ends with the voice.
-- Should a trim past the end, or a fade longer than what it fades, be shortened to fit? It's
-  rejected, since the mistake would otherwise first be noticed on air.
-- Are `"é.wav"`, `"./é.wav"` and the same name with its accent typed separately one file? That depends
-  on the playout system, so they count as three. If they are one, and are declared with different
-  durations, an excerpt can run past the file's real end with no warning.
-- Should a script be refused above some size of list, or amount of work? None is. So a 1 ms loop takes
-  1 GB for each hour. Segments that each play the one before twice can double the work at each level,
-  even if they list nothing: 40 levels of silence would take hours.
+None.
 
 ## Rules that must always hold
 1. No excerpt reaches outside its recording.
@@ -23,8 +11,17 @@
 4. Music that loops beneath a voice has no gaps, and stops just when the voice does.
 5. No time is ever rounded.
 6. Segments whose lengths depend only on each other are rejected. No length is guessed.
+7. Whenever the voice is on, a duck's gain is exactly its percentage. It's never below that or above
+   full, and never moves faster than its ramps, however the show is trimmed.
+8. Ducking changes only volume. With each `duck` taken out, the list has the same excerpts, times and
+   offsets, and all its other curves.
 
 ## Other rules
+- The formats in README.md are the ones that the station uses. Keywords and messages are in English,
+  and names may be in French.
+- A loop that's told to last as long as the overlay that it's in is rejected, even beneath a voice.
+- A trim past the end, or a fade longer than what it fades, is rejected and never shortened to fit.
+  Only a duck's ramps are cut to fit.
 - Only one mistake is reported, and it may not be the earliest in the script.
 - Every segment is checked, even if the show doesn't use it. A flexible one is checked at each length
   that it's used at. If nothing uses it, it's checked at half the longest time, about 142,000 years.
@@ -40,11 +37,20 @@
   are never merged.
 - A file name is passed on as it's written, except that the table shows a control character as �, and
   leaves out marks of text direction. Two recordings that spell it the same way must declare the same
-  duration.
+  duration. Names are compared as spelled, so `"é.wav"`, `"./é.wav"` and the same name with its accent
+  typed separately are three files.
 - A line ends at LF, CR LF, CR or any other line break of Unicode's (VT, FF, NEL, LS and PS). So does
   a comment, and a file name can't hold one.
-- Keywords can't be names, including `silence`, `sequence` and `volume`.
+- Keywords can't be names, including `silence`, `sequence`, `volume` and `duck`. `down` and `up` can.
+- A duck's times decide no length, so they may use the `length` of the segment that they're in.
+- A ducked layer is voice to an overlay further out, if it's inside a layer of that one that doesn't
+  duck.
+- The silence before the first voice or after the last isn't a pause, however short it is.
 - A time is at most 2^53 − 1 ms, which any JSON reader keeps exact. Edits, groups and names may nest
   4,000 levels deep, so that the stack can't run out. So may a chain of segments that each take the
   `length` of one that's defined later.
-- The list has no limit, but is built in memory, at about 600 bytes for an excerpt with one curve.
+- Size and work have no limit. The list is built in memory, at about 600 bytes for an excerpt with one
+  curve, so a 1 ms loop takes 1 GB for each hour. Segments that each play the one before twice can
+  double the work at each level, even if they list nothing.
+- What's trimmed away or never used isn't worked through. But a duck looks for the nearest voice on
+  each side of a trim, as far as its two times added together.
