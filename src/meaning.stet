@@ -44,9 +44,16 @@ pub spec fn gain_of(effect: Effect, offset: Int, clip_length: Int) -> [Gain] {
   }
 }
 
-// A fade's level, out of its length, is how far we are from its silent end.
+// A fade's level, out of its length, is how far we are from its silent end. A ramp's is a mean of
+// its floor and 100%, weighted by how far we are from each.
 pub spec fn level(fade: Fade, offset: Int) -> Int {
-  if fade.direction is :rising { offset } else { fade.length - offset }
+  from_low_end = if fade.direction is :rising { offset } else { fade.length - offset }
+  floor = fade.floor else return from_low_end
+  100 * from_low_end + floor * (fade.length - from_low_end)
+}
+
+pub spec fn full_level(fade: Fade) -> Int {
+  if fade.floor is none { fade.length } else { 100 * fade.length }
 }
 
 // A mix is silent wherever none of its parts is.

@@ -7,7 +7,7 @@ pub type Millis = Int where 0 <= it <= max_millis
 
 const second = 1000
 const minute = 60 * second
-const hour = 60 * minute
+pub const hour = 60 * minute
 
 pub table BadTime | message: Str {
   malformed       | "expected a time such as 250ms, 1.5s, 2min, 1h, 3:12.500 or 1:00:00"
