@@ -1,0 +1,129 @@
+// Finds when a voice is on, which is whenever its clip plays an excerpt, at any volume.
+import ./clips { Clip }
+import ./millis { Millis }
+import ./window { Window }
+
+// From `start` up to but not including `end`.
+pub data Span { start: Millis, end: Millis } where start < end
+
+// Returns when the voice is on between two offsets, in order of the spans' starts. They may
+// overlap. Of the `reach` on each side, which may have been trimmed away, it returns only the
+// nearest millisecond of voice.
+pub fn spans(voice: Clip, view: Span, reach: Millis) -> List<Span> {
+  var found = List<Span>()
+  if last_on(voice, view.start - reach, view.start) is some(at) {
+    found.push(Span { start: at, end: at + 1 })
+  }
+
+  window = Window { start: view.start, offset: view.start, length: view.end - view.start }
+  if window.onto_part(0, voice.length) is some(visible) { add_spans(edit found, voice, visible) }
+  if first_on(voice, view.end, view.end + reach) is some(at) {
+    found.push(Span { start: at, end: at + 1 })
+  }
+
+  found.sort_by_int(span => span.start)
+  found
+}
+
+// Adds a span for each excerpt that the window shows of the clip.
+fn add_spans(edit found: List<Span>, clip: Clip, window: Window) {
+  proved require window.offset + window.length <= clip.length
+
+  match clip.content {
+    :recording(_) => found.push(Span { start: window.start, end: window.end() })
+    :excerpt(source, from) => add_spans(edit found, source.value, window.onto_source(from))
+    :looped(body) => add_repeated_spans(edit found, body.value, window)
+    :shaped(inner, _) => add_spans(edit found, inner.value, window)
+    :mix(parts) => for part in parts.value {
+      if window.onto_part(part.at, part.clip.length) is some(visible) {
+        add_spans(edit found, part.clip, visible)
+      }
+    }
+  }
+}
+
+fn add_repeated_spans(edit found: List<Span>, body: Clip, window: Window) {
+  proved require body.length > 0
+
+  for repeat in window.offset / body.length..window.end_offset().ceil_div(body.length) {
+    if window.onto_part(repeat * body.length, body.length) is some(visible) {
+      count = found.size
+      add_spans(edit found, body, visible)
+
+      // If a whole repeat is silent, so are the rest, and there may be billions of them.
+      if visible.length == body.length and found.size == count { return }
+    }
+  }
+}
+
+// Returns the first offset in `from..to` at which the clip is on. The range may overhang the clip.
+fn first_on(clip: Clip, from: Int, to: Int) -> Int? {
+  start = max(from, 0)
+  end = min(to, clip.length)
+  if start >= end { return none }
+
+  match clip.content {
+    :recording(_) => start
+    :excerpt(source, skipped) =>
+      (try first_on(source.value, start + skipped, end + skipped)) - skipped
+    :looped(body) => first_on_in_loop(body.value, start, end)
+    :shaped(inner, _) => first_on(inner.value, start, end)
+    :mix(parts) => {
+      var first: Int? = none
+      for part in parts.value {
+        if first_on(part.clip, start - part.at, (first else end) - part.at) is some(at) {
+          first = part.at + at
+        }
+      }
+
+      first
+    }
+  }
+}
+
+// One repeat's worth is enough: the rest of the one that `from` is in, and the start of the next.
+fn first_on_in_loop(body: Clip, from: Millis, to: Millis) -> Int? {
+  proved require body.length > 0
+
+  phase = from % body.length
+  repeat = from - phase
+  if first_on(body, phase, to - repeat) is some(at) { return repeat + at }
+
+  next = repeat + body.length
+  next + try first_on(body, 0, min(phase, to - next))
+}
+
+// The mirror image of `first_on`.
+fn last_on(clip: Clip, from: Int, to: Int) -> Int? {
+  start = max(from, 0)
+  end = min(to, clip.length)
+  if start >= end { return none }
+
+  match clip.content {
+    :recording(_) => end - 1
+    :excerpt(source, skipped) =>
+      (try last_on(source.value, start + skipped, end + skipped)) - skipped
+    :looped(body) => last_on_in_loop(body.value, start, end)
+    :shaped(inner, _) => last_on(inner.value, start, end)
+    :mix(parts) => {
+      var last: Int? = none
+      for part in reverse parts.value {
+        after = if last is some(at) { at + 1 } else { start }
+        if last_on(part.clip, after - part.at, end - part.at) is some(at) { last = part.at + at }
+      }
+
+      last
+    }
+  }
+}
+
+fn last_on_in_loop(body: Clip, from: Millis, to: Millis) -> Int? {
+  proved require body.length > 0
+
+  phase = to % body.length
+  repeat = to - phase
+  if last_on(body, from - repeat, phase) is some(at) { return repeat + at }
+
+  previous = repeat - body.length
+  previous + try last_on(body, max(phase, from - previous), body.length)
+}

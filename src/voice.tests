@@ -1,0 +1,75 @@
+import random
+import ./clips { Recording }
+import ./millis { hour, max_millis }
+import ./playlist
+
+fn tape(duration: Millis) -> Clip {
+  clips.whole(Recording { name: "a", file: "a.wav", duration })
+}
+
+fn sequence(items: [Clip]) -> Clip {
+  var all = clips.Sequence()
+  for item in items { all.push(item) }
+  all.finish()
+}
+
+fn span(start: Millis, end: Millis) -> Span { Span { start, end } }
+
+test "only the nearest voice outside the view is found, if it's within reach" {
+  voice = sequence([tape(5), clips.silence(5), tape(2), clips.silence(5), tape(5)])
+  expect spans(voice, span(8, 14), 3) == [span(10, 12)]
+  expect spans(voice, span(8, 14), each(4, 100)) == [span(4, 5), span(10, 12), span(17, 18)]
+  expect spans(voice, span(25, 30), 4) == [span(21, 22)]
+}
+
+test "a loop isn't worked through outside the view, nor anywhere if it's silent" {
+  middle = max_millis / 2
+  expect spans(tape(1).looped(max_millis), span(middle, middle + 1), 100_000 * hour)
+    == [span(middle - 1, middle), span(middle, middle + 1), span(middle + 1, middle + 2)]
+  expect spans(clips.silence(1).looped(max_millis), span(middle / 2, middle), middle).is_empty()
+}
+
+fn any_clip(edit rng: random.Rng, depth: Int) -> Clip {
+  if depth == 0 {
+    return if rng.chance(0.4) { tape(rng.below(4)) } else { clips.silence(rng.below(6)) }
+  }
+
+  inner = any_clip(edit rng, depth - 1)
+  match rng.below(6) {
+    0 if inner.length > 0 => inner.looped(rng.below(25))
+    1 => {
+      to = rng.below(inner.length + 1)
+      inner.excerpt(rng.below(to + 1), to)
+    }
+    2 => inner.shaped(:volume(0))
+    3 => clips.overlay([inner, any_clip(edit rng, depth - 1)])
+    else => sequence([inner, any_clip(edit rng, depth - 1)])
+  }
+}
+
+test "the voice is on just when its playout list has an excerpt" (seed: u64) {
+  var rng = random.new(seed)
+  voice = any_clip(edit rng, 4)
+  entries = playlist.flatten(voice)
+  for _ in 0..30 {
+    start = rng.below(voice.length + 3)
+    view = span(start, start + 1 + rng.below(12))
+    reach = rng.below(15)
+
+    var expected = List<Int>()
+    for at in view.start - reach..view.end + reach {
+      if not entries.any(entry => entry.window.start <= at < entry.window.end()) { continue }
+      if at < view.start { expected.clear() }
+      expected.push(at)
+      if at >= view.end { break }
+    }
+
+    found = spans(voice, view, reach)
+    var times = List<Int>()
+    for one in found {
+      for at in one.start..one.end { _ = times.push_unique(at) }
+    }
+
+    expect times == expected and found.map(one => one.start).is_sorted()
+  }
+}
