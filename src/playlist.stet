@@ -1,6 +1,7 @@
 // Flattens a clip, by pushing each of its trims and fades down to the recordings.
 import ./clips { Clip, Recording }
 import ./curves { Curve }
+import ./envelope { Envelope }
 import ./meaning { Gain, Sound, heard, heard_in_mix }
 import ./window { Window }
 
@@ -35,10 +36,14 @@ spec fn gains_at(curves: [Curve], time: Int) -> [Gain] {
   earlier + [Gain { effect: last.effect, offset: last.window.offset_at(time) }]
 }
 
+spec fn gains_under(envelopes: [Envelope], time: Int) -> [Gain] {
+  envelopes.flat_map(envelope => gains_at(envelope.curves.value, time))
+}
+
 // Returns what should be heard of a clip at this time, through a window and under some curves.
-spec fn shown(clip: Clip, window: Window, curves: [Curve], time: Int) -> [Sound] {
+spec fn shown(clip: Clip, window: Window, outer: [Envelope], time: Int) -> [Sound] {
   if window.is_on_air(time) {
-    heard(clip, window.offset_at(time), gains_at(curves, time))
+    heard(clip, window.offset_at(time), gains_under(outer, time))
   } else {
     []
   }
@@ -71,24 +76,24 @@ pub fn flatten(clip: Clip) -> List<Entry> {
 
 // Adds what the window shows of the clip, under the curves of the edits around it. What has been
 // trimmed away is never expanded.
-fn add_entries(edit entries: List<Entry>, clip: Clip, window: Window, curves: [Curve]) {
+fn add_entries(edit entries: List<Entry>, clip: Clip, window: Window, outer: [Envelope]) {
   proved require window.offset + window.length <= clip.length
   claim entries.size > (old entries).size or identical(entries, old entries)
   claim every time: Int {
-    played(entries, time) == played(old entries, time) + shown(clip, window, curves, time)
+    played(entries, time) == played(old entries, time) + shown(clip, window, outer, time)
   }
 
   match clip.content {
     :recording(source) =>
-      entries.push(Entry { source, window, curves: curves_during(curves, window) })
+      entries.push(Entry { source, window, curves: curves_during(outer, window) })
     :excerpt(source, from) =>
-      add_entries(edit entries, source.value, window.onto_source(from), curves)
-    :looped(body) => add_repeats(edit entries, body.value, window, curves)
+      add_entries(edit entries, source.value, window.onto_source(from), outer)
+    :looped(body) => add_repeats(edit entries, body.value, window, outer)
     :shaped(inner, effect) => {
       (at, length) = effect.extent(clip.length)
-      var all = copy curves
+      var all = copy outer
       if window.onto_part(at, length) is some(visible) {
-        all.push(Curve { effect, window: visible })
+        all.push(Envelope([Curve { effect, window: visible }]))
       }
 
       add_entries(edit entries, inner.value, window, all)
@@ -98,28 +103,28 @@ fn add_entries(edit entries: List<Entry>, clip: Clip, window: Window, curves: [C
         played(entries, time)
           == played(old entries, time)
             + if window.is_on_air(time) {
-              heard_in_mix(parts.value[..index], window.offset_at(time), gains_at(curves, time))
+              heard_in_mix(parts.value[..index], window.offset_at(time), gains_under(outer, time))
             } else {
               []
             }
       }
 
       if window.onto_part(part.at, part.clip.length) is some(visible) {
-        add_entries(edit entries, part.clip, visible, curves)
+        add_entries(edit entries, part.clip, visible, outer)
       }
     }
   }
 }
 
 // Adds what the window shows of an endless loop of `body`.
-fn add_repeats(edit entries: List<Entry>, body: Clip, window: Window, curves: [Curve]) {
+fn add_repeats(edit entries: List<Entry>, body: Clip, window: Window, outer: [Envelope]) {
   proved require body.length > 0
   claim entries.size > (old entries).size or identical(entries, old entries)
   claim every time: Int {
     played(entries, time)
       == played(old entries, time)
         + if window.is_on_air(time) {
-          heard(body, window.offset_at(time) % body.length, gains_at(curves, time))
+          heard(body, window.offset_at(time) % body.length, gains_under(outer, time))
         } else {
           []
         }
@@ -130,7 +135,7 @@ fn add_repeats(edit entries: List<Entry>, body: Clip, window: Window, curves: [C
       played(entries, time)
         == played(old entries, time)
           + if window.is_on_air(time) and window.offset_at(time) < repeat * body.length {
-            heard(body, window.offset_at(time) % body.length, gains_at(curves, time))
+            heard(body, window.offset_at(time) % body.length, gains_under(outer, time))
           } else {
             []
           }
@@ -138,19 +143,19 @@ fn add_repeats(edit entries: List<Entry>, body: Clip, window: Window, curves: [C
 
     if window.onto_part(repeat * body.length, body.length) is some(visible) {
       count = entries.size
-      add_entries(edit entries, body, visible, curves)
+      add_entries(edit entries, body, visible, outer)
 
       // If a whole repeat adds nothing, neither will the rest, and there may be billions of them.
       if visible.length == body.length and entries.size == count {
         prove every time: Int {
-          heard(body, window.offset_at(time) % body.length, gains_at(curves, time)).is_empty()
+          heard(body, window.offset_at(time) % body.length, gains_under(outer, time)).is_empty()
         } by {
           is_always_silent(
             body,
             visible,
-            curves,
+            outer,
             window.offset_at(time) % body.length,
-            gains_at(curves, time),
+            gains_under(outer, time),
           )
         }
 
@@ -161,21 +166,29 @@ fn add_repeats(edit entries: List<Entry>, body: Clip, window: Window, curves: [C
 }
 
 // A clip that's silent under some curves is silent under any gains.
-proof fn is_always_silent(clip: Clip, whole: Window, curves: [Curve], offset: Int, gains: [Gain]) {
+proof fn is_always_silent(
+  clip: Clip,
+  whole: Window,
+  outer: [Envelope],
+  offset: Int,
+  gains: [Gain],
+) {
   require whole.offset == 0, whole.length == clip.length
-  require shown(clip, whole, curves, whole.start + offset).is_empty()
+  require shown(clip, whole, outer, whole.start + offset).is_empty()
   claim heard(clip, offset, gains).is_empty()
 
-  meaning.outer_gains_only_multiply(clip, offset, gains_at(curves, whole.start + offset), [])
+  meaning.outer_gains_only_multiply(clip, offset, gains_under(outer, whole.start + offset), [])
   meaning.outer_gains_only_multiply(clip, offset, gains, [])
 }
 
-fn curves_during(curves: [Curve], excerpt: Window) -> List<Curve> {
+fn curves_during(envelopes: [Envelope], excerpt: Window) -> List<Curve> {
   claim every time: Int {
-    if excerpt.is_on_air(time) { gains_at(result, time) == gains_at(curves, time) }
+    if excerpt.is_on_air(time) { gains_at(result, time) == gains_under(envelopes, time) }
   }
 
-  curves.filter_map(curve => curve.during(excerpt))
+  var curves = List<Curve>()
+  for envelope in envelopes { envelope.add_during(edit curves, excerpt) }
+  curves
 }
 
 proof fn order_is_not_heard(a: [Entry], b: [Entry], time: Int) {
