@@ -1,7 +1,7 @@
 // A clip is an edit in which every length is known. Clips share their parts, so a segment that's
 // used many times is only stored once.
-import ./curves { Direction, Effect, Fade, Shape }
-import ./meaning { Gain, Sound, gain_of, heard, heard_in_mix }
+import ./curves { Direction, Duck, Effect, Fade, Shape }
+import ./meaning { Gain, Sound, duck_gain, gain_of, heard, heard_in_mix }
 import ./millis { Millis, max_millis }
 import ./misfit { Misfit }
 
@@ -15,6 +15,7 @@ pub type Clip { pub readonly length: Millis, pub readonly content: Content }
     :looped(body) => body.length > 0
     :shaped(inner, effect) => @length == inner.length
       and if effect is :fade(fade) { fade.length <= @length }
+    :ducked(layer, _, _) => @length == layer.length
     :mix(parts) => every part in parts.value { part.at + part.clip.length <= @length }
   }
 
@@ -23,6 +24,7 @@ pub type Content =
   | excerpt(Frozen<Clip>, from: Millis)
   | looped(Frozen<Clip>)
   | shaped(Frozen<Clip>, Effect)
+  | ducked(Frozen<Clip>, Duck, voice: Frozen<Clip>)  // The voice isn't played here.
   | mix(Frozen<List<Part>>)  // A sequence, an overlay or, with no parts, a silence.
 
 pub data Part { at: Millis, clip: Clip }
@@ -85,6 +87,18 @@ pub fn Clip.shaped(take self, effect: Effect) -> Clip {
   if effect is :fade(fade) and fade.length > @length { fail Misfit.long_fade(fade.length, @length) }
 
   Clip { length: @length, content: :shaped(Frozen.of(self), effect) }
+}
+
+// Ducks the clip under a voice that starts when it does, and may be longer or shorter.
+pub fn Clip.ducked(take self, duck: Duck, voice: Clip) -> Clip {
+  claim result.length == old @length
+
+  // Nothing moves, and all that's heard gets the duck's gain on top of its own.
+  claim every at: Int {
+    heard(result, at, []) == heard(old self, at, duck_gain(duck, voice, at))
+  }
+
+  Clip { length: @length, content: :ducked(Frozen.of(self), duck, Frozen.of(voice)) }
 }
 
 // Starts all the layers together, and lasts as long as the longest.

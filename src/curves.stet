@@ -10,6 +10,8 @@ pub type Percent = Int where it >= 0
 pub type DuckPercent = Int where 0 <= it <= 99
 pub type DuckTime = Int where 0 <= it <= hour
 
+pub data Duck { percent: DuckPercent, down: DuckTime, up: DuckTime }
+
 pub table Direction | label: Str {
   rising            | "in"
   falling           | "out"

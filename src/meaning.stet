@@ -1,7 +1,7 @@
 // What a clip sounds like, one millisecond at a time. This is the definition that flattening is
 // proved against, so it shares none of that code.
 import ./clips { Clip, Part, Recording }
-import ./curves { Effect, Fade }
+import ./curves { Duck, Effect, Fade }
 
 // An effect that applies, and how far into it we are.
 pub spec data Gain { effect: Effect, offset: Int }
@@ -19,6 +19,8 @@ pub spec fn heard(clip: Clip, offset: Int, gains: [Gain]) -> [Sound] {
     :looped(body) => heard(body.value, offset % body.length, gains)
     :shaped(inner, effect) =>
       heard(inner.value, offset, gains + gain_of(effect, offset, clip.length))
+    :ducked(layer, duck, voice) =>
+      heard(layer.value, offset, gains + duck_gain(duck, voice.value, offset))
     :mix(parts) => heard_in_mix(parts.value, offset, gains)
   }
 }
@@ -41,6 +43,51 @@ pub spec fn gain_of(effect: Effect, offset: Int, clip_length: Int) -> [Gain] {
 
       if 0 <= elapsed < fade.length { [Gain { effect, offset: elapsed }] } else { [] }
     }
+  }
+}
+
+// Whether the clip plays an excerpt at this offset, at any volume.
+pub spec fn is_on(clip: Clip, offset: Int) -> Bool {
+  if not 0 <= offset < clip.length { return false }
+
+  match clip.content {
+    :recording(_) => true
+    :excerpt(source, from) => is_on(source.value, from + offset)
+    :looped(body) => is_on(body.value, offset % body.length)
+    :shaped(inner, _) | :ducked(inner, _, _) => is_on(inner.value, offset)
+    :mix(parts) => any part in parts.value { is_on(part.clip, offset - part.at) }
+  }
+}
+
+// The last offset up to this one at which the voice is on, however long ago that was.
+pub spec fn latest_voice(voice: Clip, offset: Int) -> Int? {
+  if offset < 0 { return none }
+  if is_on(voice, offset) { offset } else { latest_voice(voice, offset - 1) }
+}
+
+// The first offset from this one at which the voice is on.
+pub spec fn next_voice(voice: Clip, offset: Int) -> Int? {
+  decreases voice.length - offset
+
+  if offset >= voice.length { return none }
+  if is_on(voice, offset) { offset } else { next_voice(voice, offset + 1) }
+}
+
+// A duck is low while the voice is on, and through a pause that's too short for both of its ramps.
+// Otherwise it rises from when the voice stopped, or falls until the voice starts, or is full.
+pub spec fn duck_gain(duck: Duck, voice: Clip, offset: Int) -> [Gain] {
+  latest = latest_voice(voice, offset)
+  next = next_voice(voice, offset)
+  if latest is some(before) and next is some(after) and after - (before + 1) < duck.down + duck.up {
+    [Gain { effect: :volume(duck.percent), offset }]
+  } else if latest is some(before) and offset - (before + 1) < duck.up {
+    rise = Fade { direction: :rising, shape: :linear, length: duck.up, floor: duck.percent }
+    [Gain { effect: :fade(rise), offset: offset - (before + 1) }]
+  } else if next is some(after) and after - offset <= duck.down {
+    fall = Fade { direction: :falling, shape: :linear, length: duck.down, floor: duck.percent }
+    [Gain { effect: :fade(fall), offset: duck.down - (after - offset) }]
+  } else {
+    []
   }
 }
 
@@ -84,6 +131,12 @@ pub proof fn outer_gains_only_multiply(clip: Clip, offset: Int, outer: [Gain], g
       offset,
       outer,
       gains + gain_of(effect, offset, clip.length),
+    )
+    :ducked(layer, duck, voice) => outer_gains_only_multiply(
+      layer.value,
+      offset,
+      outer,
+      gains + duck_gain(duck, voice.value, offset),
     )
     :mix(parts) => outer_gains_reach_each_part(parts.value, offset, outer, gains)
   }

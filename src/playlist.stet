@@ -1,6 +1,7 @@
 // Flattens a clip, by pushing each of its trims and fades down to the recordings.
 import ./clips { Clip, Recording }
 import ./curves { Curve }
+import ./ducking
 import ./envelope { Envelope }
 import ./meaning { Gain, Sound, heard, heard_in_mix }
 import ./window { Window }
@@ -97,6 +98,11 @@ fn add_entries(edit entries: List<Entry>, clip: Clip, window: Window, outer: [En
       }
 
       add_entries(edit entries, inner.value, window, all)
+    }
+    :ducked(layer, duck, voice) => {
+      var all = copy outer
+      all.push(ducking.envelope_of(duck, voice.value, window))
+      add_entries(edit entries, layer.value, window, all)
     }
     :mix(parts) => for index, part in parts.value {
       invariant every time: Int {

@@ -1,4 +1,4 @@
-import ./curves { Direction, Effect, Fade }
+import ./curves { Direction, Duck, Effect, Fade }
 import ./millis { Millis, max_millis }
 
 fn tape(name: Str, duration: Millis) -> Clip {
@@ -92,4 +92,41 @@ test "trimming through a crossfade keeps both of its halves in step" {
   expect summary(trimmed) == ["0 a 7..10", "0 b 1..10"]
   expect flatten(trimmed)[0].curves == [curve(fade(:falling, 4), 0, 1, 3)]
   expect flatten(trimmed)[1].curves == [curve(fade(:rising, 4), 0, 1, 3)]
+}
+
+const duck = Duck { percent: 25, down: 4, up: 6 }
+const low: Effect = :volume(25)
+const fall: Effect = :fade(Fade { direction: :falling, shape: :linear, length: 4, floor: 25 })
+const rise: Effect = :fade(Fade { direction: :rising, shape: :linear, length: 6, floor: 25 })
+
+// Speaks from 10 to 15, and again for 5 after a pause.
+fn speech(pause: Millis) -> Clip {
+  sequence([clips.silence(10), tape("v", 5), clips.silence(pause), tape("v", 5)])
+}
+
+test "a duck stays low through a pause just when it's too short for both ramps" {
+  expect flatten(tape("a", 100).ducked(duck, speech(9)))[0].curves
+    == [curve(fall, 6, 0, 4), curve(low, 10, 10, 19), curve(rise, 29, 0, 6)]
+  expect flatten(tape("a", 100).ducked(duck, speech(10)))[0].curves.map(part => part.window.start)
+    == [6, 10, 15, 21, 25, 30]
+}
+
+test "a duck with no ramps joins only the voices that touch" {
+  sudden = Duck { ..duck, down: 0, up: 0 }
+  expect flatten(tape("a", 100).ducked(sudden, speech(0)))[0].curves == [curve(low, 10, 10, 10)]
+  expect flatten(tape("a", 100).ducked(sudden, speech(1)))[0].curves
+    == [curve(low, 10, 10, 5), curve(low, 16, 16, 5)]
+}
+
+test "a duck's ramps are cut at the ends of its layer" {
+  expect flatten(tape("a", 8).ducked(duck, speech(9)))[0].curves == [curve(fall, 6, 0, 2)]
+  expect flatten(tape("a", 8).ducked(duck, speech(99).excerpt(9, 50)))[0].curves
+    == [curve(fall, 0, 3, 1), curve(low, 1, 1, 5), curve(rise, 6, 0, 2)]
+}
+
+test "a trim keeps a duck's curves, even without the voice that caused them" {
+  expect flatten(tape("a", 100).ducked(duck, speech(9)).excerpt(19, 20))[0].curves
+    == [curve(low, 0, 19, 1)]
+  expect flatten(tape("a", 100).ducked(duck, speech(10)).excerpt(19, 23))[0].curves
+    == [curve(rise, 0, 4, 2), curve(fall, 2, 0, 2)]
 }

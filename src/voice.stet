@@ -33,7 +33,7 @@ fn add_spans(edit found: List<Span>, clip: Clip, window: Window) {
     :recording(_) => found.push(Span { start: window.start, end: window.end() })
     :excerpt(source, from) => add_spans(edit found, source.value, window.onto_source(from))
     :looped(body) => add_repeated_spans(edit found, body.value, window)
-    :shaped(inner, _) => add_spans(edit found, inner.value, window)
+    :shaped(inner, _) | :ducked(inner, _, _) => add_spans(edit found, inner.value, window)
     :mix(parts) => for part in parts.value {
       if window.onto_part(part.at, part.clip.length) is some(visible) {
         add_spans(edit found, part.clip, visible)
@@ -67,7 +67,7 @@ fn first_on(clip: Clip, from: Int, to: Int) -> Int? {
     :excerpt(source, skipped) =>
       (try first_on(source.value, start + skipped, end + skipped)) - skipped
     :looped(body) => first_on_in_loop(body.value, start, end)
-    :shaped(inner, _) => first_on(inner.value, start, end)
+    :shaped(inner, _) | :ducked(inner, _, _) => first_on(inner.value, start, end)
     :mix(parts) => {
       var first: Int? = none
       for part in parts.value {
@@ -104,7 +104,7 @@ fn last_on(clip: Clip, from: Int, to: Int) -> Int? {
     :excerpt(source, skipped) =>
       (try last_on(source.value, start + skipped, end + skipped)) - skipped
     :looped(body) => last_on_in_loop(body.value, start, end)
-    :shaped(inner, _) => last_on(inner.value, start, end)
+    :shaped(inner, _) | :ducked(inner, _, _) => last_on(inner.value, start, end)
     :mix(parts) => {
       var last: Int? = none
       for part in reverse parts.value {

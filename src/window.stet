@@ -1,6 +1,8 @@
 // Trimming a recording and trimming a fade are the same arithmetic, and this module has all of it.
 import ./millis { Millis, max_millis }
 
+type Offset = Int where -max_millis <= it <= max_millis
+
 // A stretch of something that has its own timeline, such as a recording or a fade, and when it's on
 // air. At `start` in the show it's `offset` from its own beginning, and it runs on for `length`.
 pub data Window { start: Millis, offset: Millis, length: Millis }
@@ -17,7 +19,8 @@ pub spec fn Window.is_on_air(self, time: Int) -> Bool { @start <= time < @start 
 pub spec fn Window.offset_at(self, time: Int) -> Int { @offset + time - @start }
 
 // Returns the window onto a part that begins at the offset `at`, or none if none of it is in view.
-pub fn Window.onto_part(self, at: Millis, length: Millis) -> Window? {
+// A duck's ramp may begin before the offset 0.
+pub fn Window.onto_part(self, at: Offset, length: Millis) -> Window? {
   first = max(@offset, at)
   end = min(@end_offset(), at + length)
   if first >= end { return none }
@@ -47,6 +50,7 @@ test "a part is cut to what's in view" {
   expect window.onto_part(0, 15) == Window { start: 100, offset: 10, length: 5 }
   expect window.onto_part(15, 5) == Window { start: 105, offset: 0, length: 5 }
   expect window.onto_part(25, 50) == Window { start: 115, offset: 0, length: 5 }
+  expect window.onto_part(-5, 20) == Window { start: 100, offset: 15, length: 5 }
   expect window.onto_part(each(0, 30), 10) is none
   expect window.onto_part(15, 0) is none
 }
