@@ -3,11 +3,11 @@
 // fill.
 import ./catalog { Catalog }
 import ./clips { Clip, Crossfade }
-import ./curves { Fade }
+import ./curves { Duck, DuckTime, Fade }
 import ./lengths { Lengths }
 import ./millis { Millis, max_millis }
 import ./problem { Problem }
-import ./syntax { Expression, Item, Layers, Trim }
+import ./syntax { Expression, Item, Layer, Layers, Time, Trim }
 import ./misfit { Misfit }
 import ./timing { Timing }
 
@@ -132,40 +132,75 @@ fn Assembler.overlay(edit self, layers: Layers, room: Millis?) -> Clip {
   proved require room is none or timing.is_flexible(whole)
   claim if succeeds { timing.fits(whole, room, result.length) }
 
-  clips.overlay(@layers(layers, room))
+  var built = @layers(layers, room)
+  if layers.any(layer => layer.ducking is not none) { @duck_layers(edit built, layers) }
+  clips.overlay(built)
+}
+
+fn Assembler.duck_layers(edit self, edit built: List<Clip>, layers: [Layer]) {
+  proved require built.size == layers.size
+
+  voice = voice_of(built, layers)
+  for index, layer in layers {
+    ducking = layer.ducking else continue
+    duck = Duck {
+      percent: ducking.percent,
+      down: @duck_time(ducking.down),
+      up: @duck_time(ducking.up),
+    }
+
+    built[index] = built[index].ducked(duck, voice)
+  }
+}
+
+fn voice_of(built: [Clip], layers: [Layer]) -> Clip {
+  proved require built.size == layers.size
+
+  var speakers = List<Clip>()
+  for index, layer in layers {
+    if layer.ducking is none { speakers.push(built[index]) }
+  }
+
+  clips.overlay(speakers)
+}
+
+fn Assembler.duck_time(edit self, time: Time) -> DuckTime {
+  length = @lengths.evaluate(time)
+  DuckTime.of(length) else fail Misfit.slow_duck(length).problem(time.at)
 }
 
 fn Assembler.layers(edit self, layers: Layers, room: Millis?) -> List<Clip> {
   spec timing = (old @catalog).timing()
   spec end = room else timing.longest_fixed(layers)
-  proved require room is none or every layer in layers { timing.is_flexible(layer) }
+  proved require room is none or every layer in layers { timing.is_flexible(layer.expression) }
   claim if succeeds and room is none {
-    any layer in layers { not timing.is_flexible(layer) }
+    any layer in layers { not timing.is_flexible(layer.expression) }
   }
 
   // Music that loops beneath a voice stops just when the voice does, and the voice isn't cut.
   claim if succeeds {
     result.size == layers.size and every index, layer in layers {
-      if timing.is_flexible(layer) {
+      if timing.is_flexible(layer.expression) {
         result[index].length == end
       } else {
-        timing.lasts(layer, result[index].length)
+        timing.lasts(layer.expression, result[index].length)
       }
     }
   }
 
-  fixed = layers.map(layer => @build_if_fixed(layer))
-  prove every index, layer in layers { is_built_if_fixed(timing, layer, fixed[index]) }
+  fixed = layers.map(layer => @build_if_fixed(layer.expression))
+  prove every index, layer in layers { is_built_if_fixed(timing, layer.expression, fixed[index]) }
   length = fixed.filter_map(clip => clip?.length).max() else room
   prove if length is some(given) { given == end }
-  prove (length is none) == (room is none and every layer in layers { timing.is_flexible(layer) })
+  prove (length is none)
+    == (room is none and every layer in layers { timing.is_flexible(layer.expression) })
   if length is none and layers.size > 1 { fail Misfit.only_flexible_layers }
 
   var all = List<Clip>()
   for index, layer in layers {
     invariant all.size == index and (index == 0 or length is not none)
 
-    all.push(fixed[index] else @build(layer, length))
+    all.push(fixed[index] else @build(layer.expression, length))
   }
 
   all

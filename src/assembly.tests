@@ -259,3 +259,17 @@ test "measuring a sequence and building it give the same length, or the same mis
   built = "{assemble(catalog, "a").length}" catch problem { "{problem}" }
   expect (items, measured) == (items, built)
 }
+
+test "a duck's times are at most an hour, even in a segment that isn't used" {
+  expect compiled(`show main = overlay { voix, tapis duck 0% down 1h up 1h }`)
+    == "0 voix 0..100, 0 tapis 0..40"
+
+  times = each("down 1h + length(voix) up 0s", "down 0s up 1:00:00.100")
+  expect compiled("segment a = overlay \{ silence, silence duck 0% {times} } show main = voix")
+    .ends_with("a `duck` can take at most 1h to go down or up, and this takes 1:00:00.100")
+}
+
+test "a duck changes no length, so it can use that of its own segment" {
+  expect compiled(`show main = overlay { tapis looped, voix duck 5% down length(main) up 0s }`)
+    == "0 tapis 0..40, 0 voix 0..100, 40 tapis 0..40, 80 tapis 0..20"
+}

@@ -57,7 +57,7 @@ pub fn Catalog.is_flexible(self, expression: Expression) -> Bool {
     :silence | :looped(_) => true
     :named(name) => @flexible_names.has(name)
     :sequence(items) => items.any(item => @is_flexible(item.expression))
-    :overlay(layers) => layers.all(layer => @is_flexible(layer))
+    :overlay(layers) => layers.all(layer => @is_flexible(layer.expression))
     :excerpt(inner, trim) => trim.to is none and @is_flexible(inner)
     :fade(inner, _, _) | :volume(inner, _) => @is_flexible(inner)
   }
@@ -97,7 +97,7 @@ fn depth(expression: Expression, depths: Map<Text, Int>) -> Int {
     :recording(_) | :silence => 0
     :named(name) => depths[name]
     :sequence(items) => items.map(item => depth(item.expression, depths)).max() else 0
-    :overlay(layers) => layers.map(layer => depth(layer, depths)).max() else 0
+    :overlay(layers) => layers.map(layer => depth(layer.expression, depths)).max() else 0
     :excerpt(inner, _) | :looped(inner) | :fade(inner, _, _) | :volume(inner, _) =>
       depth(inner, depths)
   }

@@ -4,7 +4,7 @@ import ./catalog { Catalog }
 import ./clips
 import ./millis { Millis }
 import ./problem { Problem }
-import ./syntax { Expression, Item, Name, Time, Trim }
+import ./syntax { Expression, Item, Layer, Name, Time, Trim }
 import ./misfit { Misfit }
 
 pub type Lengths {
@@ -115,16 +115,20 @@ fn Lengths.measure_sequence(edit self, items: [Item]) -> Millis {
   end
 }
 
-fn Lengths.measure_overlay(edit self, layers: [Expression]) -> Millis {
+fn Lengths.measure_overlay(edit self, layers: [Layer]) -> Millis {
   spec timing = (old @catalog).timing()
   claim if succeeds { result == timing.longest_fixed(layers) }
   claim if succeeds {
-    every layer in layers { timing.is_flexible(layer) or timing.decides(layer) }
+    every layer in layers {
+      timing.is_flexible(layer.expression) or timing.decides(layer.expression)
+    }
   }
 
   var longest: Millis = 0
   for layer in layers {
-    if not @catalog.is_flexible(layer) { longest = max(longest, @measure(layer)) }
+    if not @catalog.is_flexible(layer.expression) {
+      longest = max(longest, @measure(layer.expression))
+    }
   }
 
   longest

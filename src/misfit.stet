@@ -6,6 +6,7 @@ pub type Misfit =
   | past_the_end(at: Millis, length: Millis)
   | backward(from: Millis, to: Millis)
   | long_fade(fade: Millis, length: Millis)
+  | slow_duck(Millis)
   | empty_loop
   | endless
   | only_flexible_layers
@@ -21,6 +22,8 @@ fn Misfit.message(self) -> Text {
     :backward(from, to) => "this excerpt ends at {clock(to)}, before it begins at {clock(from)}"
     :long_fade(fade, length) =>
       "can't fade for {clock(fade)} in something that lasts {clock(length)}"
+    :slow_duck(length) =>
+      "a `duck` can take at most 1h to go down or up, and this takes {clock(length)}"
     :empty_loop => "can't loop something that lasts no time"
     :endless => "nothing says when this ends: add `for` and a time, or overlay it with something that does end"
     :only_flexible_layers =>

@@ -1,15 +1,19 @@
 // Reads a script by recursive descent. Line breaks mean nothing, and README.md has the language.
 import ./clips { Recording }
-import ./curves { Direction, Percent, Shape }
+import ./curves { Direction, DuckPercent, Percent, Shape }
 import ./millis { Millis }
 import ./problem { Problem }
-import ./syntax { Amount, Definition, Expression, Form, Item, Name, Ramp, Script, Term, Time, Trim }
+import ./syntax {
+  Amount, Definition, Ducking, Expression, Form, Item, Layer, Name, Ramp, Script, Term, Time, Trim,
+}
 import ./tokens { Kind, Token }
 
 const keywords: List<Text> = [
   "recording", "segment", "show", "silence", "sequence", "overlay", "from", "to", "for", "looped",
-  "fade", "crossfade", "volume", "length", "linear", "equal-power",
+  "fade", "crossfade", "volume", "duck", "length", "linear", "equal-power",
 ]
+
+const edit_keywords: List<Text> = ["from", "to", "for", "looped", "fade", "volume"]
 
 type Parser { tokens: List<Token>, position: Size = 0 }
 
@@ -30,6 +34,7 @@ pub fn parse(text: Str) -> Script {
       script.show = show.name
       show
     } else {
+      parser.refuse_duck()
       fail parser.expected("`recording`, `segment` or `show`")
     }
 
@@ -96,24 +101,65 @@ fn Parser.operand(edit self) -> Expression {
   } else if @eat("crossfade") {
     fail Problem { at, message: "a crossfade goes between two items of a sequence" }
   } else {
+    @refuse_duck()
     :named(@name().text)
   }
 
   Expression { at, form }
 }
 
-// One or more expressions in braces, with or without commas.
+// One or more expressions in braces, with or without commas. All but one of them may duck.
 fn Parser.layers(edit self) -> syntax.Layers {
+  at = @peek().at
   @require_symbol("\{")
-  var layers = List<Expression>()
+  var layers = List<Layer>()
   loop {
-    layers.push(@expression())
+    layers.push(Layer { expression: @expression(), ducking: @ducking() })
     _ = @eat(",")
-    if @eat("}") { return layers }
+    if @eat("}") { break }
+  }
+
+  if layers.all(layer => layer.ducking is not none) {
+    fail Problem {
+      at,
+      message: "these layers all `duck`, so there's no voice for them to duck under",
+    }
+  }
+
+  layers
+}
+
+// duck PERCENT down TIME up TIME
+fn Parser.ducking(edit self) -> Ducking? {
+  if not @eat("duck") { return none }
+
+  mistake = @expected("a whole percentage from 0% to 99% after `duck`")
+  percent = DuckPercent.of(@percent() catch _ { fail mistake }) else fail mistake
+  ducking = Ducking { percent, down: @duck_time("down"), up: @duck_time("up") }
+  if @peek().kind is :word and edit_keywords.has(@peek().text) {
+    fail Problem { at: @peek().at, message: "a layer's edits go before its `duck`" }
+  }
+
+  ducking
+}
+
+fn Parser.duck_time(edit self, label: Str) -> Time {
+  if not @eat(label) { fail @expected("`{label}` and a time for this `duck`") }
+  @time()
+}
+
+// Explains a `duck` that comes where a definition or something to play should begin.
+fn Parser.refuse_duck(edit self) {
+  at = @peek().at
+  if @eat("duck") {
+    fail Problem {
+      at,
+      message: "`duck` goes once at the end of a layer, directly inside an overlay",
+    }
   }
 }
 
-// The same, except that a crossfade may come between any two.
+// One or more expressions in braces, and a crossfade may come between any two.
 fn Parser.items(edit self) -> List<Item> {
   @require_symbol("\{")
   var items = List<Item>()

@@ -67,3 +67,47 @@ test "a crossfade needs an item on each side" {
     .ends_with("a crossfade goes between two items of a sequence")
   expect refusal(`show s = sequence { a crossfade 1s }`) == ":1:36: expected a name, but found `}`"
 }
+
+const duck = "duck 25% down 1s up 2s"
+
+test "a layer may end with a duck, and `down` and `up` are still names" {
+  :overlay([bed, voice]) = body("overlay \{ down looped {duck} up }") else panic("not two layers")
+  ducking = try bed.ducking
+  expect (ducking.percent, ducking.down.terms, ducking.up.terms) == (25, just(1000), just(2000))
+  expect bed.expression.form is :looped(_)
+  expect voice.expression.form == :named("up") and voice.ducking is none
+  expect refusal("show duck = a") == ":1:6: expected a name, but `duck` is a keyword"
+}
+
+test "a duck goes nowhere else" {
+  misplaced = each(
+    "a {duck}",
+    "overlay \{ a b } {duck}",
+    "overlay \{ a, {duck} }",
+    "overlay \{ {duck} a }",
+    "overlay \{ a b {duck} {duck} }",
+    "overlay \{ a sequence \{ b {duck} } }",
+    "sequence \{ a crossfade 1s {duck} b }",
+  )
+  expect refusal("show s = {misplaced}")
+    .ends_with("`duck` goes once at the end of a layer, directly inside an overlay")
+}
+
+test "no edit follows a duck" {
+  late = each("from 1s", "to 1s", "for 1s", "looped", "fade in 1s", "volume 5%")
+  expect refusal("show s = overlay \{ a b {duck} {late} }")
+    == ":1:47: a layer's edits go before its `duck`"
+}
+
+test "a duck needs a voice, a percentage below 100 and both of its times" {
+  expect refusal("show s = overlay \{ a {duck} {each("", "b {duck}")} }")
+    == ":1:18: these layers all `duck`, so there's no voice for them to duck under"
+  percent = each("100% ", "2.5% ", "-1% ", "25 ", "")
+  expect refusal("show s = overlay \{ a b duck {percent}down 1s up 1s }")
+    .starts_with(":1:29: expected a whole percentage from 0% to 99% after `duck`")
+  expect refusal("show s = overlay \{ a b duck {each(0, 99)}% down 1s up 1s }") == "accepted"
+  expect refusal(`show s = overlay { a b duck 5% up 1s down 1s }`)
+    == ":1:32: expected `down` and a time for this `duck`, but found `up`"
+  expect refusal(`show s = overlay { a b duck 5% down 1s }`)
+    == ":1:40: expected `up` and a time for this `duck`, but found `}`"
+}

@@ -1,6 +1,6 @@
 // A script as it was written. Each `at` is a byte offset in the script, for messages.
 import ./clips { Recording }
-import ./curves { Direction, Percent, Shape }
+import ./curves { Direction, DuckPercent, Percent, Shape }
 import ./millis { Millis }
 
 // How deep edits, groups and names may nest. Deeper ones fail with TooDeep, before they can use up
@@ -25,7 +25,12 @@ pub type Form =
   | fade(Expression, Direction, Ramp)
   | volume(Expression, Percent)
 
-pub type Layers = List<Expression> where it.size > 0
+pub type Layers = List<Layer> where it.size > 0
+
+// The layers of an overlay that don't duck are its voice.
+pub data Layer { expression: Expression, ducking: Ducking? }
+
+pub data Ducking { percent: DuckPercent, down: Time, up: Time }
 
 // A sequence's first item has no crossfade.
 pub data Item { crossfade: Ramp?, expression: Expression }
@@ -50,7 +55,7 @@ pub fn Expression.add_played_names(self, edit names: List<Name>) {
     :recording(_) | :silence => {}
     :named(name) => names.push(Name { at: @at, text: name })
     :sequence(items) => for item in items { item.expression.add_played_names(edit names) }
-    :overlay(layers) => for layer in layers { layer.add_played_names(edit names) }
+    :overlay(layers) => for layer in layers { layer.expression.add_played_names(edit names) }
     :excerpt(inner, _) | :looped(inner) | :fade(inner, _, _) | :volume(inner, _) =>
       inner.add_played_names(edit names)
   }

@@ -3,7 +3,7 @@
 part proofs/timing
 
 import ./millis { Millis, max_millis }
-import ./syntax { Definition, Expression, Item, Term, Time }
+import ./syntax { Definition, Expression, Item, Layer, Term, Time }
 
 // Whether this has no length of its own, given the names that have none.
 pub spec fn stretches(expression: Expression, flexible: Set<Text>) -> Bool {
@@ -12,7 +12,7 @@ pub spec fn stretches(expression: Expression, flexible: Set<Text>) -> Bool {
     :silence | :looped(_) => true
     :named(name) => flexible.has(name)
     :sequence(items) => any item in items { stretches(item.expression, flexible) }
-    :overlay(layers) => every layer in layers { stretches(layer, flexible) }
+    :overlay(layers) => every layer in layers { stretches(layer.expression, flexible) }
     :excerpt(inner, trim) => trim.to is none and stretches(inner, flexible)
     :fade(inner, _, _) | :volume(inner, _) => stretches(inner, flexible)
   }
@@ -23,7 +23,7 @@ pub spec fn plays(expression: Expression, name: Text) -> Bool {
     :recording(_) | :silence => false
     :named(played) => played == name
     :sequence(items) => any item in items { plays(item.expression, name) }
-    :overlay(layers) => any layer in layers { plays(layer, name) }
+    :overlay(layers) => any layer in layers { plays(layer.expression, name) }
     :excerpt(inner, _) | :looped(inner) | :fade(inner, _, _) | :volume(inner, _) =>
       plays(inner, name)
   }
@@ -44,7 +44,7 @@ pub spec fn needs(expression: Expression, name: Text, flexible: Set<Text>) -> Bo
         or (item.crossfade is some(ramp) and mentions(ramp.length, name))
     }
     :overlay(layers) => any layer in layers {
-      not stretches(layer, flexible) and needs(layer, name, flexible)
+      not stretches(layer.expression, flexible) and needs(layer.expression, name, flexible)
     }
     :excerpt(inner, trim) => mentions(trim.from, name)
       or if trim.to is some(to) { mentions(to, name) } else { needs(inner, name, flexible) }
@@ -108,15 +108,23 @@ pub spec fn Timing.length(self, expression: Expression) -> Int {
   }
 }
 
-pub spec fn Timing.longest_fixed(self, layers: [Expression]) -> Int {
+pub spec fn Timing.longest_fixed(self, layers: [Layer]) -> Int {
   claim result >= 0
-  claim every layer in layers { stretches(layer, @flexible) or @length(layer) <= result }
-  claim result == 0
-    or any layer in layers { not stretches(layer, @flexible) and @length(layer) == result }
+  claim every layer in layers {
+    stretches(layer.expression, @flexible) or @length(layer.expression) <= result
+  }
+
+  claim result == 0 or any layer in layers {
+    not stretches(layer.expression, @flexible) and @length(layer.expression) == result
+  }
 
   last = layers.last() else return 0
   earlier = @longest_fixed(layers[..layers.size - 1])
-  if stretches(last, @flexible) { earlier } else { max(earlier, @length(last)) }
+  if stretches(last.expression, @flexible) {
+    earlier
+  } else {
+    max(earlier, @length(last.expression))
+  }
 }
 
 pub spec fn Timing.overlap(self, item: Item) -> Int {

@@ -36,9 +36,11 @@ proof fn only_needed_lengths_matter(a: Timing, b: Timing, expression: Expression
     }
     :overlay(layers) => {
       prove every layer in layers {
-        if not stretches(layer, a.flexible) { a.length(layer) == b.length(layer) }
+        if not stretches(layer.expression, a.flexible) {
+          a.length(layer.expression) == b.length(layer.expression)
+        }
       } by {
-        only_needed_lengths_matter(a, b, layer)
+        only_needed_lengths_matter(a, b, layer.expression)
       }
     }
     :excerpt(inner, trim) => {
