@@ -161,6 +161,7 @@ fn voice_of(built: [Clip], layers: [Layer]) -> Clip {
     if layer.ducking is none { speakers.push(built[index]) }
   }
 
+  if speakers.is_empty() { fail Misfit.only_ducked_layers }
   clips.overlay(speakers)
 }
 

@@ -273,3 +273,10 @@ test "a duck changes no length, so it can use that of its own segment" {
   expect compiled(`show main = overlay { tapis looped, voix duck 5% down length(main) up 0s }`)
     == "0 tapis 0..40, 0 voix 0..100, 40 tapis 0..40, 80 tapis 0..20"
 }
+
+test "an overlay's layers can't all duck, even in a segment that isn't used" {
+  duck = "duck 25% down 1s up 2s"
+  layers = each("voix {duck}", "voix {duck} tapis looped {duck}", "tapis looped {duck}")
+  expect compiled("segment a = overlay \{ {layers} } show main = voix")
+    == ":1:13: these layers all `duck`, so there's no voice for them to duck under"
+}

@@ -1,10 +1,11 @@
 // Compares the compiler with the model in model/, on scripts that are made up at random.
 import random
+import ./curves { Curve }
 import ./json_list
 import ./millis { max_millis }
-import ./model/author { Author }
+import ./model/author { Author, duck_percents }
 import ./model/cue_sheet { CueSheet }
-import ./model/scripts { Script }
+import ./model/scripts { Layer, Script }
 import ./model/stopwatch { Cycle, Stopwatch }
 import ./model/tape { Studio, Tape }
 import ./problem { Problem }
@@ -17,7 +18,7 @@ const units = [1, 1, 333, 1_200_001, 1_000_000_000_001]
 fn compare(script: Script, index: Int, unit: Int) -> Tape? {
   text = script.text(unit)
   name = "s{index}"
-  heard = Studio { watch: Stopwatch(script) }.splice(:named(index), none) else {
+  heard = Studio { watch: Stopwatch(script), unit }.splice(:named(index), none) else {
     expect compile(text, name) fails Problem { .. }
     return none
   }
@@ -44,7 +45,8 @@ fn grow_script(edit writer: Author, attempts: Int, unit: Int) -> Script {
     if next.is_flexible(part) {
       // It can't be played alone, so try it beneath one of the others too.
       _ = compare(next, script.segments.size, unit)
-      next.segments.push(:overlay([:named(writer.segment()), :named(script.segments.size)]))
+      voice = Layer { part: :named(writer.segment()) }
+      next.segments.push(:overlay([voice, Layer { part: :named(script.segments.size) }]))
     }
 
     heard = compare(next, next.segments.size - 1, unit) else continue
@@ -73,6 +75,45 @@ test "whatever the model hears nothing of can be looped for the longest time" (s
     to = from + (heard[from..].find_where(sounds => not sounds.is_empty()) else heard.size - from)
     show = "show pause = s{index} from {from}ms to {to}ms looped from 1ms to {max_millis}ms"
     expect compile(script.text(1) + show).entries.is_empty()
+  }
+}
+
+// In a generated script, a duck runs up to the comma or the brace that ends its layer.
+fn without_ducks(text: Str) -> Text {
+  (before, some(rest)) = text.cut_text(" duck ") else return text
+  end = rest.bytes.find_where(byte => byte is ',' | '}') else panic("a duck is in an overlay")
+  before + without_ducks(rest[end..])
+}
+
+fn could_be_a_ducks(curve: Curve) -> Bool {
+  match curve.effect {
+    :volume(percent) => duck_percents.has(percent)
+    :fade(fade) => fade.floor is not none
+  }
+}
+
+test "taking out each duck leaves the same excerpts, and all their other curves" (seed: u64) {
+  var writer = Author { rng: random.new(seed) }
+  script = grow_script(edit writer, 30, 1)
+  text = script.text(1)
+  for index, segment in script.segments {
+    if script.is_flexible(segment) { continue }
+
+    ducked = compile(text, "s{index}")
+    plain = compile(without_ducks(text), "s{index}")
+    expect (ducked.length, ducked.entries.size) == (plain.length, plain.entries.size)
+    for at, entry in ducked.entries {
+      other = plain.entries[at]
+      expect (entry.source, entry.window) == (other.source, other.window)
+
+      // The plain list's curves are all there in order, and any between them are a duck's.
+      var kept = 0
+      for curve in entry.curves {
+        if other.curves.get(kept) == curve { kept += 1 } else { expect could_be_a_ducks(curve) }
+      }
+
+      expect kept == other.curves.size
+    }
   }
 }
 

@@ -10,6 +10,7 @@ pub type Misfit =
   | empty_loop
   | endless
   | only_flexible_layers
+  | only_ducked_layers
   | several_flexible_items
   | overrun(needed: Millis, room: Millis)
   | too_long
@@ -28,6 +29,7 @@ fn Misfit.message(self) -> Text {
     :endless => "nothing says when this ends: add `for` and a time, or overlay it with something that does end"
     :only_flexible_layers =>
       "the lengths of these layers depend only on each other: one of them has to end by itself"
+    :only_ducked_layers => "these layers all `duck`, so there's no voice for them to duck under"
     :several_flexible_items => "the lengths of this sequence's flexible items depend only on each other: all but one need `for` and a time"
     :overrun(needed, room) =>
       "this sequence has to fit in {clock(room)}, but needs at least {clock(needed)}"

@@ -108,25 +108,15 @@ fn Parser.operand(edit self) -> Expression {
   Expression { at, form }
 }
 
-// One or more expressions in braces, with or without commas. All but one of them may duck.
+// One or more expressions in braces, with or without commas. Each may end with a duck.
 fn Parser.layers(edit self) -> syntax.Layers {
-  at = @peek().at
   @require_symbol("\{")
   var layers = List<Layer>()
   loop {
     layers.push(Layer { expression: @expression(), ducking: @ducking() })
     _ = @eat(",")
-    if @eat("}") { break }
+    if @eat("}") { return layers }
   }
-
-  if layers.all(layer => layer.ducking is not none) {
-    fail Problem {
-      at,
-      message: "these layers all `duck`, so there's no voice for them to duck under",
-    }
-  }
-
-  layers
 }
 
 // duck PERCENT down TIME up TIME

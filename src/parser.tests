@@ -99,9 +99,7 @@ test "no edit follows a duck" {
     == ":1:47: a layer's edits go before its `duck`"
 }
 
-test "a duck needs a voice, a percentage below 100 and both of its times" {
-  expect refusal("show s = overlay \{ a {duck} {each("", "b {duck}")} }")
-    == ":1:18: these layers all `duck`, so there's no voice for them to duck under"
+test "a duck needs a percentage below 100 and both of its times" {
   percent = each("100% ", "2.5% ", "-1% ", "25 ", "")
   expect refusal("show s = overlay \{ a b duck {percent}down 1s up 1s }")
     .starts_with(":1:29: expected a whole percentage from 0% to 99% after `duck`")

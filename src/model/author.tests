@@ -1,6 +1,8 @@
 // Makes up edits at random. Times are a few milliseconds long, so that edges often meet exactly.
 import random
-import ./scripts { Amount, Edit, Item, Ramp, Time }
+import ./scripts { Amount, Duck, Edit, Item, Layer, Ramp, Time }
+
+pub const duck_percents = [0, 10, 33, 99]
 
 // Edits may name the first `segment_count` segments.
 pub data Author { rng: random.Rng, segment_count: Int = 0 }
@@ -10,7 +12,7 @@ pub fn Author.part(edit self, depth: Int) -> Edit {
     return if @rng.chance(0.05) { :silence } else { :named(@segment()) }
   }
 
-  match @rng.below(11) {
+  match @rng.below(13) {
     0 => :looped(@inner(depth))
     1 => :skip(@inner(depth), @time(3))
     2 => :cut(@inner(depth), @time(3), @time(9))
@@ -18,12 +20,34 @@ pub fn Author.part(edit self, depth: Int) -> Edit {
     4 => :fade_in(@inner(depth), @ramp(6))
     5 => :fade_out(@inner(depth), @ramp(6))
     6 => :volume(@inner(depth), 25 * @rng.below(6))
-    7 | 8 => :overlay(List.filled_by(1 + @rng.below(4), _ => @inner(depth)))
+    7 | 8 => :overlay(List.filled_by(1 + @rng.below(4), _ => Layer {
+      part: @inner(depth),
+      duck: if @rng.chance(0.15) { @duck() } else { none },
+    }))
+    9 | 10 => @speech_over_music(depth)
     else => :sequence(List.filled_by(1 + @rng.below(4), index => Item {
       crossfade: if index > 0 and @rng.chance(0.5) { @ramp(4) } else { none },
       part: @inner(depth),
     }))
   }
+}
+
+// A voice seldom has pauses by chance, so this puts them in, and often trims through the result.
+fn Author.speech_over_music(edit self, depth: Int) -> Edit {
+  var items = List<Item>()
+  for _ in 0..=@rng.below(3) {
+    items.push(Item { crossfade: none, part: :first(:silence, @time(7)) })
+    items.push(Item { crossfade: none, part: :first(@inner(depth), @time(3)) })
+  }
+
+  speech: Edit = if @rng.chance(0.3) { :looped(:sequence(items)) } else { :sequence(items) }
+  music: Edit = if @rng.chance(0.7) { :looped(:named(@segment())) } else { @inner(depth) }
+  both = Edit.overlay([Layer { part: music, duck: @duck() }, Layer { part: speech }])
+  if @rng.chance(0.5) { both } else { :first(:skip(both, @time(12)), @time(9)) }
+}
+
+fn Author.duck(edit self) -> Duck {
+  Duck { percent: duck_percents[@rng.below(duck_percents.size)], down: @time(3), up: @time(3) }
 }
 
 pub fn Author.segment(edit self) -> Int { @rng.below(@segment_count) }

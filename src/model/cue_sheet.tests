@@ -25,18 +25,29 @@ pub fn CueSheet.new(name: Str, heard: Tape, unit: Int) -> CueSheet {
 fn Cue.stretches(self) -> List<Stretch> {
   var stretches = List<Stretch>()
   for index in 0..@sounds[0].gains.size {
-    delay = @sounds.find_where(sound => sound.gains[index] is not none) else continue
-    gains = @sounds.filter_map(sound => sound.gains[index])
-    length = gains.size
-    stretches.push(Stretch {
-      start: @start + delay,
-      length,
-      first: gains[0],
-      last: gains[length - 1],
-    })
+    var previous: Gain? = none
+    for delay, sound in @sounds {
+      if sound.gains[index] is some(gain) {
+        if previous is some(before) and carries_on(before, gain) {
+          edit stretch = stretches[stretches.size - 1]
+          stretch.length += 1
+          stretch.last = gain
+        } else {
+          stretches.push(Stretch { start: @start + delay, length: 1, first: gain, last: gain })
+        }
+      }
+
+      previous = sound.gains[index]
+    }
   }
 
   stretches
+}
+
+// A duck's next curve begins where it changes between falling, holding and rising.
+fn carries_on(before: Gain, after: Gain) -> Bool {
+  (:fade(first), :fade(second)) = (before, after) else return before == after
+  (first.to < first.from) == (second.to < second.from)
 }
 
 // A fade's levels where the stretch starts and where it ends.

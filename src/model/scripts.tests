@@ -14,8 +14,12 @@ pub type Edit =
   | fade_in(Edit, Ramp)
   | fade_out(Edit, Ramp)
   | volume(Edit, percent: Int)
-  | overlay(List<Edit>)
+  | overlay(List<Layer>)
   | sequence(List<Item>)
+
+pub data Layer { part: Edit, duck: Duck? = none }
+
+pub data Duck { percent: Int, down: Time, up: Time }
 
 pub data Item { crossfade: Ramp?, part: Edit }
 
@@ -33,7 +37,7 @@ pub fn Script.is_flexible(self, part: Edit) -> Bool {
     :named(index) => @is_flexible(@segments[index])
     :skip(inner, _) | :fade_in(inner, _) | :fade_out(inner, _) | :volume(inner, _) =>
       @is_flexible(inner)
-    :overlay(layers) => layers.all(layer => @is_flexible(layer))
+    :overlay(layers) => layers.all(layer => @is_flexible(layer.part))
     :sequence(items) => items.any(item => @is_flexible(item.part))
   }
 }
@@ -69,6 +73,12 @@ fn Edit.written(self, unit: Int) -> Text {
     :overlay(layers) => "overlay \{ {layers.map(layer => layer.written(unit)).join(", ")} }"
     :sequence(items) => "sequence \{ {items.map(item => item.written(unit)).join(" ")} }"
   }
+}
+
+fn Layer.written(self, unit: Int) -> Text {
+  duck = @duck else return @part.written(unit)
+  times = "down {duck.down.written(unit)} up {duck.up.written(unit)}"
+  "{@part.written(unit)} duck {duck.percent}% {times}"
 }
 
 fn Item.written(self, unit: Int) -> Text {

@@ -39,7 +39,7 @@ fn has_an_end(part: Edit, ends: [Bool]) -> Bool {
     :looped(inner) | :skip(inner, _) | :cut(inner, _, _) | :first(inner, _) =>
       has_an_end(inner, ends)
     :fade_in(inner, _) | :fade_out(inner, _) | :volume(inner, _) => has_an_end(inner, ends)
-    :overlay(layers) => layers.all(layer => has_an_end(layer, ends))
+    :overlay(layers) => layers.all(layer => has_an_end(layer.part, ends))
     :sequence(items) => items.all(item => has_an_end(item.part, ends))
   }
 }
@@ -57,7 +57,7 @@ fn Stopwatch.measure(self, part: Edit) -> Int? {
     :overlay(layers) => {
       var longest = 0
       for layer in layers {
-        if not @script.is_flexible(layer) { longest = max(longest, try @measure(layer)) }
+        if not @script.is_flexible(layer.part) { longest = max(longest, try @measure(layer.part)) }
       }
 
       longest

@@ -1,6 +1,6 @@
 // A model that splices tape: it makes every millisecond of each segment, and cuts and joins those.
 // It follows README.md, and calls none of the compiler's code.
-import ./scripts { Edit, Item, Ramp }
+import ./scripts { Duck, Edit, Item, Layer, Ramp }
 import ./stopwatch { Stopwatch }
 
 // What's heard in each millisecond.
@@ -9,7 +9,8 @@ pub type Tape = List<List<Sound>>
 pub data Sound {
   recording: Int,
   offset: Int,
-  // One for each fade and volume around the recording, outermost first, or none outside a fade.
+  // One for each fade, volume and duck around the recording, outermost first. It's none outside a
+  // fade, and where a duck is at full.
   gains: List<Gain?> = [],
   // The layer, item or repeat that leads to the recording, in each group and loop around it.
   path: List<Int> = [],
@@ -20,7 +21,8 @@ pub type Gain = volume(percent: Int) | fade(Step)
 // How a fade's level moves in one millisecond.
 pub data Step { shape: Text, from: Int, to: Int, out_of: Int }
 
-pub data Studio { watch: Stopwatch }
+// One millisecond of tape stands for `unit` in the script.
+pub data Studio { watch: Stopwatch, unit: Int = 1 }
 
 // Whether every segment can be spliced, at some length if it's flexible.
 pub fn Studio.accepts_all(self) -> Bool {
@@ -38,7 +40,7 @@ fn Studio.enough_room(self, part: Edit) -> Int {
     :skip(inner, _) | :volume(inner, _) => @enough_room(inner)
     :fade_in(inner, ramp) | :fade_out(inner, ramp) =>
       @enough_room(inner) + (@watch.time(ramp.length) else 0)
-    :overlay(layers) => layers.sum(layer => @enough_room(layer))
+    :overlay(layers) => layers.sum(layer => @enough_room(layer.part))
     :sequence(items) => items.sum(item => @enough_room(item.part) + (@overlap(item) else 0))
     else => 0
   }
@@ -78,11 +80,71 @@ fn Studio.excerpt(self, part: Edit, from: Int, to: Int) -> Tape? {
   cut(try @splice(part, to), from, to)
 }
 
-fn Studio.overlay(self, layers: [Edit], room: Int?) -> Tape? {
-  length = layers.filter_map(layer => @length(layer)).max() else room
+fn Studio.overlay(self, layers: [Layer], room: Int?) -> Tape? {
+  if layers.all(layer => layer.duck is not none) { return none }
+
+  length = layers.filter_map(layer => @length(layer.part)).max() else room
+  var tapes = List<Tape>(), voice: Tape = []
+  for index, layer in layers {
+    tapes.push(try @splice(layer.part, length))
+    if layer.duck is none { voice = mixed(voice, tapes[index], 0, index) }
+  }
+
   var tape: Tape = []
-  for index, layer in layers { tape = mixed(tape, try @splice(layer, length), 0, index) }
+  for index, layer in layers {
+    next = if layer.duck is some(duck) {
+      try @ducked(tapes[index], duck, voice)
+    } else {
+      tapes[index]
+    }
+
+    tape = mixed(tape, next, 0, index)
+  }
+
   tape
+}
+
+// Marks the voice and its short pauses as low, and then draws a ramp at each edge of what's low.
+fn Studio.ducked(self, take tape: Tape, duck: Duck, voice: Tape) -> Tape? {
+  down = try @watch.time(duck.down)
+  up = try @watch.time(duck.up)
+  if max(down, up) * @unit > 3_600_000 { return none }
+
+  var low = Set<Int>(), pause = List<Int>()
+  for at, sounds in voice {
+    if sounds.is_empty() {
+      pause.push(at)
+      continue
+    }
+
+    if not low.is_empty() and pause.size < down + up { low.extend(pause) }
+    pause.clear()
+    low.add(at)
+  }
+
+  var gains = Map<Int, Gain>()
+  for at in low {
+    gains[at] = :volume(duck.percent)
+    if not low.has(at - 1) {
+      for step in 0..down {
+        gains[at - down + step] = ramp_step(100, duck.percent, step, down)
+      }
+    }
+
+    if not low.has(at + 1) {
+      for step in 0..up {
+        gains[at + 1 + step] = ramp_step(duck.percent, 100, step, up)
+      }
+    }
+  }
+
+  scaled(tape, at => gains.get(at))
+}
+
+// One millisecond of a ramp from one percentage to another.
+fn ramp_step(first: Int, last: Int, step: Int, length: Int) -> Gain {
+  from = first * length + (last - first) * step
+  :fade(Step { shape: "linear", from, to: from + last - first, out_of: 100 * length })
 }
 
 fn Studio.sequence(self, items: [Item], room: Int?) -> Tape? {
