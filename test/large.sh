@@ -22,6 +22,11 @@ expect_excerpts() {
   [ "$count" = "$1" ] || { echo "expected $1 excerpts, but got $count"; exit 1; }
 }
 
+expect_curves() {
+  count=$(grep -c "× $1" out || true)
+  [ "$count" = "$2" ] || { echo "expected $2 curves of $1, but got $count"; exit 1; }
+}
+
 expect_too_deep() {
   expect_exit 1
   grep -q 'nests more than 4,000 levels deep' err
@@ -42,6 +47,51 @@ echo 'one minute from the end of a billion excerpts'
   repeat 30 'segment s%d = sequence { s%d, s%d }'
   echo 'show all = s30 from length(s30) - 1min'
 } | expect_excerpts 2
+
+echo 'a day of 10,000 links over one ducked loop'
+{
+  echo 'show all = overlay { sequence {'
+  repeat 10000 'silence for 2s, voix for 4s, silence for 2640ms'
+  echo '} tapis for 1080ms looped duck 25% down 920ms up 1560ms }'
+} | expect_excerpts 90000
+# Each link lasts 8 repeats. It falls during one of them, is low in five, and rises during two.
+expect_curves 'linear fade from 1 to' 10000
+expect_curves 'volume 25%' 50000
+expect_curves 'linear fade' 30000
+
+echo 'many glimpses of a ducked loop, each with hours of a busy voice trimmed away on both sides'
+{
+  echo 'segment years = overlay { voix for 1ms looped, tapis looped duck 25% down 1h up 1h }'
+  echo 'show all = years for 100000h from 50000h for 1ms looped for 10s'
+} | expect_excerpts 20000
+expect_curves 'volume 25%' 10000
+
+echo 'a duck under a voice that is silent for years'
+{
+  echo 'recording long = "long.wav" 100000h'
+  echo 'show all = overlay { silence for 1ms looped, long duck 0% down 1h up 1h } from 50000h'
+} | expect_excerpts 1
+expect_curves '' 0
+
+echo 'a duck under the end of a billion excerpts'
+{
+  echo 'segment s0 = voix for 1ms'
+  repeat 30 'segment s%d = sequence { s%d, s%d }'
+  echo 'show all = overlay { s30, tapis looped duck 0% down 1h up 1h } from length(s30) - 1ms'
+} | expect_excerpts 2
+expect_curves 'volume 0%' 1
+
+echo 'the deepest ducks, nested in the music and in the voice'
+{
+  echo 'recording bip = "bip.wav" 1ms show all ='; repeat 3997 'overlay { bip'; echo tapis
+  repeat 3997 'duck 50%% down 1s up 1s }'; echo 'from 1ms'
+} | expect_excerpts 1
+expect_curves 'linear fade from 1/2 to 1' 3997
+{
+  echo 'show all ='; repeat 3997 'overlay {'; echo voix
+  repeat 3997 'tapis duck 50%% down 1s up 1s }'; echo 'from 1s to 2s'
+} | expect_excerpts 3998
+expect_curves 'volume 50%' 3997
 
 echo 'the deepest edit, and one more'
 { echo 'show all = voix'; repeat 3998 'from 1ms'; } | expect_excerpts 1
