@@ -139,6 +139,8 @@ fn Assembler.overlay(edit self, layers: Layers, room: Millis?) -> Clip {
 
 fn Assembler.duck_layers(edit self, edit built: List<Clip>, layers: [Layer]) {
   proved require built.size == layers.size
+  claim built.size == layers.size
+  claim every index, clip in built { clip.length == (old built)[index].length }
 
   voice = voice_of(built, layers)
   for index, layer in layers {

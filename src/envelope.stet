@@ -1,6 +1,7 @@
 // The curves that one edit puts on a clip. A fade or a volume has one. A duck may have thousands,
 // over thousands of excerpts, so they're shared, and each excerpt finds its own by binary search.
 import ./curves { Curve }
+import ./meaning { Gain }
 import ./window { Window }
 
 pub type Envelope { pub readonly curves: Frozen<List<Curve>> }
@@ -13,6 +14,14 @@ pub spec fn are_in_time_order(curves: [Curve]) -> Bool {
   }
 }
 
+// Returns the gains that a playout system multiplies at this time, given these curves.
+pub spec fn gains_at(all: [Curve], time: Int) -> [Gain] {
+  last = all.last() else return []
+  earlier = gains_at(all[..all.size - 1], time)
+  if not last.window.is_on_air(time) { return earlier }
+  earlier + [Gain { effect: last.effect, offset: last.window.offset_at(time) }]
+}
+
 pub fn Envelope.new(take curves: List<Curve>) -> Envelope {
   proved require are_in_time_order(curves)
 
@@ -21,8 +30,48 @@ pub fn Envelope.new(take curves: List<Curve>) -> Envelope {
 
 // Adds the part of each curve that applies while `excerpt` is on air.
 pub fn Envelope.add_during(self, edit cut: List<Curve>, excerpt: Window) {
+  claim every time: Int {
+    if excerpt.is_on_air(time) {
+      gains_at(cut, time) == gains_at(old cut, time) + gains_at(@curves.value, time)
+    }
+  }
+
   first = @curves.partition_point(curve => curve.window.end() <= excerpt.start)
-  for index in first..@curves.size { cut.push(@curves[index].during(excerpt) else return) }
+  prove every time: Int {
+    if excerpt.is_on_air(time) { gains_at(@curves[..first], time).is_empty() }
+  } by {
+    only_curves_on_air_count(@curves[..first], 0, time)
+  }
+
+  for index in first..@curves.size {
+    invariant every time: Int {
+      if excerpt.is_on_air(time) {
+        gains_at(cut, time) == gains_at(old cut, time) + gains_at(@curves[..index], time)
+      }
+    }
+
+    part = @curves[index].during(excerpt) else {
+      prove every time: Int {
+        if excerpt.is_on_air(time) {
+          gains_at(@curves.value, time) == gains_at(@curves[..index], time)
+        }
+      } by {
+        only_curves_on_air_count(@curves.value, index, time)
+      }
+
+      return
+    }
+
+    cut.push(part)
+  }
+}
+
+proof fn only_curves_on_air_count(all: [Curve], count: Int, time: Int) {
+  require 0 <= count <= all.size
+  require every index in count..all.size { not all[index].window.is_on_air(time) }
+  claim gains_at(all, time) == gains_at(all[..count], time)
+
+  if count < all.size { only_curves_on_air_count(all[..all.size - 1], count, time) }
 }
 
 test "an excerpt gets just the curves that it meets, cut to fit" {

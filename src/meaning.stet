@@ -59,8 +59,15 @@ pub spec fn is_on(clip: Clip, offset: Int) -> Bool {
   }
 }
 
+pub spec fn is_off(clip: Clip, from: Int, to: Int) -> Bool {
+  every offset in from..to { not is_on(clip, offset) }
+}
+
 // The last offset up to this one at which the voice is on, however long ago that was.
 pub spec fn latest_voice(voice: Clip, offset: Int) -> Int? {
+  claim if result is some(at) { at <= offset and is_on(voice, at) }
+  claim is_off(voice, (result else -1) + 1, offset + 1)
+
   if offset < 0 { return none }
   if is_on(voice, offset) { offset } else { latest_voice(voice, offset - 1) }
 }
@@ -68,22 +75,28 @@ pub spec fn latest_voice(voice: Clip, offset: Int) -> Int? {
 // The first offset from this one at which the voice is on.
 pub spec fn next_voice(voice: Clip, offset: Int) -> Int? {
   decreases voice.length - offset
+  claim if result is some(at) { at >= offset and is_on(voice, at) }
+  claim is_off(voice, offset, result else voice.length)
 
   if offset >= voice.length { return none }
   if is_on(voice, offset) { offset } else { next_voice(voice, offset + 1) }
 }
 
 // A duck is low while the voice is on, and through a pause that's too short for both of its ramps.
-// Otherwise it rises from when the voice stopped, or falls until the voice starts, or is full.
+pub spec fn is_low(duck: Duck, voice: Clip, offset: Int) -> Bool {
+  latest_voice(voice, offset) is some(before)
+    and next_voice(voice, offset) is some(after)
+    and after - (before + 1) < duck.down + duck.up
+}
+
+// If it isn't low, it rises from when the voice stopped, falls until the voice starts, or is full.
 pub spec fn duck_gain(duck: Duck, voice: Clip, offset: Int) -> [Gain] {
-  latest = latest_voice(voice, offset)
-  next = next_voice(voice, offset)
-  if latest is some(before) and next is some(after) and after - (before + 1) < duck.down + duck.up {
+  if is_low(duck, voice, offset) {
     [Gain { effect: :volume(duck.percent), offset }]
-  } else if latest is some(before) and offset - (before + 1) < duck.up {
+  } else if latest_voice(voice, offset) is some(before) and offset - (before + 1) < duck.up {
     rise = Fade { direction: :rising, shape: :linear, length: duck.up, floor: duck.percent }
     [Gain { effect: :fade(rise), offset: offset - (before + 1) }]
-  } else if next is some(after) and after - offset <= duck.down {
+  } else if next_voice(voice, offset) is some(after) and after - offset <= duck.down {
     fall = Fade { direction: :falling, shape: :linear, length: duck.down, floor: duck.percent }
     [Gain { effect: :fade(fall), offset: duck.down - (after - offset) }]
   } else {

@@ -2,7 +2,7 @@
 import ./clips { Clip, Recording }
 import ./curves { Curve }
 import ./ducking
-import ./envelope { Envelope }
+import ./envelope { Envelope, gains_at }
 import ./meaning { Gain, Sound, heard, heard_in_mix }
 import ./window { Window }
 
@@ -28,13 +28,6 @@ pub spec fn played(entries: [Entry], time: Int) -> [Sound] {
 spec fn Entry.sound_at(self, time: Int) -> [Sound] {
   if not @window.is_on_air(time) { return [] }
   [Sound { source: @source.value, offset: @window.offset_at(time), gains: gains_at(@curves, time) }]
-}
-
-spec fn gains_at(curves: [Curve], time: Int) -> [Gain] {
-  last = curves.last() else return []
-  earlier = gains_at(curves[..curves.size - 1], time)
-  if not last.window.is_on_air(time) { return earlier }
-  earlier + [Gain { effect: last.effect, offset: last.window.offset_at(time) }]
 }
 
 spec fn gains_under(envelopes: [Envelope], time: Int) -> [Gain] {
@@ -193,7 +186,20 @@ fn curves_during(envelopes: [Envelope], excerpt: Window) -> List<Curve> {
   }
 
   var curves = List<Curve>()
-  for envelope in envelopes { envelope.add_during(edit curves, excerpt) }
+  for index, envelope in envelopes {
+    invariant every curve in curves {
+      excerpt.start <= curve.window.start and curve.window.end() <= excerpt.end()
+    }
+
+    invariant every time: Int {
+      if excerpt.is_on_air(time) {
+        gains_at(curves, time) == gains_under(envelopes[..index], time)
+      }
+    }
+
+    envelope.add_during(edit curves, excerpt)
+  }
+
   curves
 }
 

@@ -1,15 +1,38 @@
 // Finds when a voice is on, which is whenever its clip plays an excerpt, at any volume.
 import ./clips { Clip }
+import ./meaning { is_off, is_on, latest_voice, next_voice }
 import ./millis { Millis }
 import ./window { Window }
 
 // From `start` up to but not including `end`.
 pub data Span { start: Millis, end: Millis } where start < end
 
+pub spec fn covers(all: [Span], offset: Int) -> Bool {
+  any span in all { span.start <= offset < span.end }
+}
+
+// Whether the spans have the nearest voice on each side of an offset, if that's in `from..to`.
+pub spec fn covers_nearest(all: [Span], voice: Clip, offset: Int, from: Int, to: Int) -> Bool {
+  (if latest_voice(voice, offset) is some(at) { at < from or covers(all, at) })
+    and (if next_voice(voice, offset) is some(at) { at >= to or covers(all, at) })
+}
+
 // Returns when the voice is on between two offsets, in order of the spans' starts. They may
 // overlap. Of the `reach` on each side, which may have been trimmed away, it returns only the
 // nearest millisecond of voice.
 pub fn spans(voice: Clip, view: Span, reach: Millis) -> List<Span> {
+  claim every later in 0..result.size {
+    every earlier in 0..later { result[earlier].start <= result[later].start }
+  }
+
+  claim every offset: Int {
+    if covers(result, offset) { is_on(voice, offset) }
+  }
+
+  claim every offset in view.start..view.end {
+    covers_nearest(result, voice, offset, view.start - reach, view.end + reach)
+  }
+
   var found = List<Span>()
   if last_on(voice, view.start - reach, view.start) is some(at) {
     found.push(Span { start: at, end: at + 1 })
@@ -21,20 +44,54 @@ pub fn spans(voice: Clip, view: Span, reach: Millis) -> List<Span> {
     found.push(Span { start: at, end: at + 1 })
   }
 
+  prove every offset in view.start..view.end {
+    if is_on(voice, offset) { covers(found, offset) }
+  }
+
+  prove every offset in view.start..view.end {
+    if latest_voice(voice, offset) is some(at) { at < view.start - reach or covers(found, at) }
+  }
+
+  prove every offset in view.start..view.end {
+    if next_voice(voice, offset) is some(at) { at >= view.end + reach or covers(found, at) }
+  }
+
+  spec unsorted = found
   found.sort_by_int(span => span.start)
+  prove every offset: Int { covers(found, offset) == covers(unsorted, offset) }
   found
 }
 
 // Adds a span for each excerpt that the window shows of the clip.
 fn add_spans(edit found: List<Span>, clip: Clip, window: Window) {
   proved require window.offset + window.length <= clip.length
+  claim found.size > (old found).size
+    or (identical(found, old found) and is_off(clip, window.offset, window.end_offset()))
+  claim every time: Int {
+    covers(found, time)
+      == (covers(old found, time)
+        or (window.is_on_air(time) and is_on(clip, window.offset_at(time))))
+  }
 
   match clip.content {
     :recording(_) => found.push(Span { start: window.start, end: window.end() })
     :excerpt(source, from) => add_spans(edit found, source.value, window.onto_source(from))
     :looped(body) => add_repeated_spans(edit found, body.value, window)
     :shaped(inner, _) | :ducked(inner, _, _) => add_spans(edit found, inner.value, window)
-    :mix(parts) => for part in parts.value {
+    :mix(parts) => for index, part in parts.value {
+      invariant found.size > (old found).size
+        or (identical(found, old found) and every offset in window.offset..window.end_offset() {
+          every done in parts.value[..index] { not is_on(done.clip, offset - done.at) }
+        })
+
+      invariant every time: Int {
+        covers(found, time)
+          == (covers(old found, time)
+            or (window.is_on_air(time) and any done in parts.value[..index] {
+              is_on(done.clip, window.offset_at(time) - done.at)
+            }))
+      }
+
       if window.onto_part(part.at, part.clip.length) is some(visible) {
         add_spans(edit found, part.clip, visible)
       }
@@ -44,8 +101,32 @@ fn add_spans(edit found: List<Span>, clip: Clip, window: Window) {
 
 fn add_repeated_spans(edit found: List<Span>, body: Clip, window: Window) {
   proved require body.length > 0
+  claim found.size > (old found).size
+    or (identical(found, old found) and every offset in window.offset..window.end_offset() {
+      not is_on(body, offset % body.length)
+    })
+
+  claim every time: Int {
+    covers(found, time)
+      == (covers(old found, time)
+        or (window.is_on_air(time) and is_on(body, window.offset_at(time) % body.length)))
+  }
 
   for repeat in window.offset / body.length..window.end_offset().ceil_div(body.length) {
+    invariant found.size > (old found).size
+      or (identical(found, old found)
+        and every offset in window.offset..min(window.end_offset(), repeat * body.length) {
+          not is_on(body, offset % body.length)
+        })
+
+    invariant every time: Int {
+      covers(found, time)
+        == (covers(old found, time)
+          or (window.is_on_air(time)
+            and window.offset_at(time) < repeat * body.length
+            and is_on(body, window.offset_at(time) % body.length)))
+    }
+
     if window.onto_part(repeat * body.length, body.length) is some(visible) {
       count = found.size
       add_spans(edit found, body, visible)
@@ -58,6 +139,9 @@ fn add_repeated_spans(edit found: List<Span>, body: Clip, window: Window) {
 
 // Returns the first offset in `from..to` at which the clip is on. The range may overhang the clip.
 fn first_on(clip: Clip, from: Int, to: Int) -> Int? {
+  claim if result is some(at) { from <= at < to and is_on(clip, at) }
+  claim is_off(clip, from, result else to)
+
   start = max(from, 0)
   end = min(to, clip.length)
   if start >= end { return none }
@@ -70,7 +154,12 @@ fn first_on(clip: Clip, from: Int, to: Int) -> Int? {
     :shaped(inner, _) | :ducked(inner, _, _) => first_on(inner.value, start, end)
     :mix(parts) => {
       var first: Int? = none
-      for part in parts.value {
+      for index, part in parts.value {
+        invariant if first is some(at) { start <= at < end and is_on(clip, at) }
+        invariant every offset in start..(first else end) {
+          every done in parts.value[..index] { not is_on(done.clip, offset - done.at) }
+        }
+
         if first_on(part.clip, start - part.at, (first else end) - part.at) is some(at) {
           first = part.at + at
         }
@@ -84,6 +173,8 @@ fn first_on(clip: Clip, from: Int, to: Int) -> Int? {
 // One repeat's worth is enough: the rest of the one that `from` is in, and the start of the next.
 fn first_on_in_loop(body: Clip, from: Millis, to: Millis) -> Int? {
   proved require body.length > 0
+  claim if result is some(at) { from <= at < to and is_on(body, at % body.length) }
+  claim every offset in from..(result else to) { not is_on(body, offset % body.length) }
 
   phase = from % body.length
   repeat = from - phase
@@ -95,6 +186,9 @@ fn first_on_in_loop(body: Clip, from: Millis, to: Millis) -> Int? {
 
 // The mirror image of `first_on`.
 fn last_on(clip: Clip, from: Int, to: Int) -> Int? {
+  claim if result is some(at) { from <= at < to and is_on(clip, at) }
+  claim is_off(clip, (result else from - 1) + 1, to)
+
   start = max(from, 0)
   end = min(to, clip.length)
   if start >= end { return none }
@@ -107,7 +201,12 @@ fn last_on(clip: Clip, from: Int, to: Int) -> Int? {
     :shaped(inner, _) | :ducked(inner, _, _) => last_on(inner.value, start, end)
     :mix(parts) => {
       var last: Int? = none
-      for part in reverse parts.value {
+      for index, part in reverse parts.value {
+        invariant if last is some(at) { start <= at < end and is_on(clip, at) }
+        invariant every offset in (last else start - 1) + 1..end {
+          every done in parts.value[index..] { not is_on(done.clip, offset - done.at) }
+        }
+
         after = if last is some(at) { at + 1 } else { start }
         if last_on(part.clip, after - part.at, end - part.at) is some(at) { last = part.at + at }
       }
@@ -119,6 +218,8 @@ fn last_on(clip: Clip, from: Int, to: Int) -> Int? {
 
 fn last_on_in_loop(body: Clip, from: Millis, to: Millis) -> Int? {
   proved require body.length > 0
+  claim if result is some(at) { from <= at < to and is_on(body, at % body.length) }
+  claim every offset in (result else from - 1) + 1..to { not is_on(body, offset % body.length) }
 
   phase = to % body.length
   repeat = to - phase

@@ -1,0 +1,115 @@
+// A dip is a low stretch with a ramp on each side. Together, the dips give the gain that
+// meaning.stet defines one millisecond at a time.
+part of ducking
+
+spec fn dip(duck: Duck, low: Span, offset: Int) -> [Gain] {
+  if low.start - duck.down <= offset < low.start {
+    [Gain { effect: ramp(duck, :falling, duck.down), offset: offset - (low.start - duck.down) }]
+  } else if low.start <= offset < low.end {
+    [Gain { effect: :volume(duck.percent), offset }]
+  } else if low.end <= offset < low.end + duck.up {
+    [Gain { effect: ramp(duck, :rising, duck.up), offset: offset - low.end }]
+  } else {
+    []
+  }
+}
+
+spec fn dips(duck: Duck, lows: [Span], offset: Int) -> [Gain] {
+  last = lows.last() else return []
+  dips(duck, lows[..lows.size - 1], offset) + dip(duck, last, offset)
+}
+
+spec fn is_in_dip(duck: Duck, low: Span, offset: Int) -> Bool {
+  low.start - duck.down <= offset < low.end + duck.up
+}
+
+spec fn are_low_stretches(lows: [Span], duck: Duck, speaker: Clip, view: Span) -> Bool {
+  reach = duck.down + duck.up
+  are_apart(lows, duck)
+    and every low in lows { is_held_low(low, duck, speaker) }
+    and every offset in view.start..view.end {
+      covers_nearest(lows, speaker, offset, view.start - reach, view.end + reach)
+    }
+}
+
+// Whether no two of them touch, and there's time for both ramps between them.
+spec fn are_apart(lows: [Span], duck: Duck) -> Bool {
+  every later in 0..lows.size {
+    every earlier in 0..later {
+      lows[later].start - lows[earlier].end >= max(duck.down + duck.up, 1)
+    }
+  }
+}
+
+// Whether it begins and ends with voice, and is low throughout.
+spec fn is_held_low(low: Span, duck: Duck, speaker: Clip) -> Bool {
+  is_on(speaker, low.start)
+    and is_on(speaker, low.end - 1)
+    and every offset in low.start..low.end { is_low(duck, speaker, offset) }
+}
+
+proof fn a_short_pause_is_held_low(low: Span, next: Span, duck: Duck, speaker: Clip) {
+  require is_held_low(low, duck, speaker), next.start - low.end < max(duck.down + duck.up, 1)
+  require every offset in next.start..next.end { is_on(speaker, offset) }
+  claim is_held_low(Span { ..low, end: max(low.end, next.end) }, duck, speaker)
+
+  prove is_on(speaker, next.start) and is_on(speaker, next.end - 1)
+}
+
+proof fn dips_make_the_duck(duck: Duck, speaker: Clip, view: Span, lows: [Span], offset: Int) {
+  require are_low_stretches(lows, duck, speaker, view), view.start <= offset < view.end
+  claim dips(duck, lows, offset) == duck_gain(duck, speaker, offset)
+
+  reach = duck.down + duck.up
+  prove covers_nearest(lows, speaker, offset, view.start - reach, view.end + reach)
+  prove every index, low in lows {
+    if is_in_dip(duck, low, offset) { dip(duck, low, offset) == duck_gain(duck, speaker, offset) }
+  } by {
+    a_dip_is_the_ducks_gain(duck, speaker, view, lows, index, offset)
+  }
+
+  prove if every low in lows { not is_in_dip(duck, low, offset) } {
+    duck_gain(duck, speaker, offset).is_empty()
+  }
+
+  dips_do_not_overlap(duck, lows, offset, duck_gain(duck, speaker, offset))
+}
+
+proof fn a_dip_is_the_ducks_gain(
+  duck: Duck,
+  speaker: Clip,
+  view: Span,
+  lows: [Span],
+  index: Int,
+  offset: Int,
+) {
+  require are_low_stretches(lows, duck, speaker, view), view.start <= offset < view.end
+  require 0 <= index < lows.size, is_in_dip(duck, lows[index], offset)
+  claim dip(duck, lows[index], offset) == duck_gain(duck, speaker, offset)
+
+  low = lows[index]
+  reach = duck.down + duck.up
+  prove is_held_low(low, duck, speaker)
+  prove covers_nearest(lows, speaker, offset, view.start - reach, view.end + reach)
+  if offset < low.start {
+    prove next_voice(speaker, offset) == low.start
+    prove if latest_voice(speaker, offset) is some(before) { low.start - (before + 1) >= reach }
+  } else if offset >= low.end {
+    prove latest_voice(speaker, offset) == low.end - 1
+    prove if next_voice(speaker, offset) is some(after) { after - low.end >= reach }
+  }
+}
+
+proof fn dips_do_not_overlap(duck: Duck, lows: [Span], offset: Int, gain: [Gain]) {
+  require are_apart(lows, duck)
+  require every low in lows {
+    if is_in_dip(duck, low, offset) { dip(duck, low, offset) == gain }
+  }
+
+  claim dips(duck, lows, offset)
+    == if any low in lows { is_in_dip(duck, low, offset) } { gain } else { [] }
+
+  if not lows.is_empty() {
+    dips_do_not_overlap(duck, lows[..lows.size - 1], offset, gain)
+  }
+}
