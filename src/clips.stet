@@ -1,7 +1,7 @@
 // A clip is an edit in which every length is known. Clips share their parts, so a segment that's
 // used many times is only stored once.
 import ./curves { Direction, Duck, Effect, Fade, Shape }
-import ./meaning { Gain, Sound, duck_gain, gain_of, heard, heard_in_mix }
+import ./meaning { Gain, Sound, duck_gain, gain_of, heard, heard_in_mix, is_on }
 import ./millis { Millis, max_millis }
 import ./misfit { Misfit }
 
@@ -116,6 +116,12 @@ pub fn overlay(layers: [Clip]) -> Clip {
   claim if succeeds {
     every at: Int {
       heard(result, at, []) == layers.flat_map(layer => heard(layer, at, []))
+    }
+  }
+
+  claim if succeeds {
+    every at: Int {
+      is_on(result, at) == any layer in layers { is_on(layer, at) }
     }
   }
 

@@ -5,7 +5,9 @@ part proofs/ducking
 import ./clips { Clip }
 import ./curves { Curve, Direction, Duck, DuckTime, Effect, Fade }
 import ./envelope { Envelope, are_in_time_order, gains_at }
-import ./meaning { Gain, duck_gain, is_low, is_on, latest_voice, next_voice }
+import ./meaning {
+  Gain, duck_gain, full_level, heard, is_low, is_on, latest_voice, level, next_voice,
+}
 import ./voice { Span, covers, covers_nearest }
 import ./window { Window }
 
@@ -115,4 +117,53 @@ fn add_dip(edit shown: List<Curve>, duck: Duck, low: Span, window: Window) {
 
 fn ramp(duck: Duck, direction: Direction, length: DuckTime) -> Effect {
   :fade(Fade { direction, shape: :linear, length, floor: duck.percent })
+}
+
+// The music never drowns the voice: whenever anything is heard of that, the duck is all the way
+// down.
+pub proof fn is_down_under_the_voice(duck: Duck, speaker: Clip, offset: Int) {
+  require not heard(speaker, offset, []).is_empty()
+  claim duck_gain(duck, speaker, offset) == [Gain { effect: :volume(duck.percent), offset }]
+
+  meaning.on_means_heard(speaker, offset, [])
+}
+
+spec data Fraction { level: Int, out_of: Int }
+
+// A duck's gain as a millisecond begins.
+spec fn duck_level(duck: Duck, speaker: Clip, offset: Int) -> Fraction {
+  gain = duck_gain(duck, speaker, offset).first() else return Fraction { level: 1, out_of: 1 }
+  match gain.effect {
+    :volume(percent) => Fraction { level: percent, out_of: 100 }
+    :fade(fade) => Fraction { level: level(fade, gain.offset), out_of: full_level(fade) }
+  }
+}
+
+// A duck never takes the music below its percentage, or above full.
+pub proof fn stays_in_range(duck: Duck, speaker: Clip, offset: Int) {
+  now = duck_level(duck, speaker, offset)
+  claim now.out_of > 0 and duck.percent * now.out_of <= 100 * now.level and now.level <= now.out_of
+
+  // So that level is its whole gain.
+  claim duck_gain(duck, speaker, offset).size <= 1
+  claim every gain in duck_gain(duck, speaker, offset) {
+    if gain.effect is :fade(fade) { fade.shape is :linear }
+  }
+}
+
+// From one millisecond to the next, a duck moves no further than its ramp in that direction would.
+// So it only jumps where it was given no time.
+pub proof fn moves_no_faster_than_its_ramps(duck: Duck, speaker: Clip, offset: Int) {
+  now = duck_level(duck, speaker, offset)
+  next = duck_level(duck, speaker, offset + 1)
+
+  // These are in percent, and both are multiplied by the two levels' denominators.
+  rise = 100 * (next.level * now.out_of - now.level * next.out_of)
+  whole_range = (100 - duck.percent) * now.out_of * next.out_of
+  claim rise * duck.up <= whole_range and -rise * duck.down <= whole_range
+
+  stays_in_range(duck, speaker, offset)
+  stays_in_range(duck, speaker, offset + 1)
+  each_millisecond_is_a_step(duck, speaker, offset)
+  a_step_is_small(duck, now, next)
 }

@@ -116,6 +116,33 @@ pub spec fn full_level(fade: Fade) -> Int {
   if fade.floor is none { fade.length } else { 100 * fade.length }
 }
 
+// A clip is on just when something is heard of it, whatever its gains.
+pub proof fn on_means_heard(clip: Clip, offset: Int, gains: [Gain]) {
+  claim is_on(clip, offset) == not heard(clip, offset, gains).is_empty()
+
+  if not 0 <= offset < clip.length { return }
+
+  match clip.content {
+    :recording(_) => {}
+    :excerpt(source, from) => on_means_heard(source.value, from + offset, gains)
+    :looped(body) => on_means_heard(body.value, offset % body.length, gains)
+    :shaped(inner, effect) =>
+      on_means_heard(inner.value, offset, gains + gain_of(effect, offset, clip.length))
+    :ducked(layer, duck, voice) =>
+      on_means_heard(layer.value, offset, gains + duck_gain(duck, voice.value, offset))
+    :mix(parts) => on_means_heard_in_mix(parts.value, offset, gains)
+  }
+}
+
+proof fn on_means_heard_in_mix(parts: [Part], offset: Int, gains: [Gain]) {
+  claim (any part in parts { is_on(part.clip, offset - part.at) })
+    == not heard_in_mix(parts, offset, gains).is_empty()
+
+  last = parts.last() else return
+  on_means_heard_in_mix(parts[..parts.size - 1], offset, gains)
+  on_means_heard(last.clip, offset - last.at, gains)
+}
+
 // A mix is silent wherever none of its parts is.
 pub proof fn mix_is_silent_between_parts(parts: [Part], offset: Int, gains: [Gain]) {
   about heard_in_mix

@@ -113,3 +113,37 @@ proof fn dips_do_not_overlap(duck: Duck, lows: [Span], offset: Int, gain: [Gain]
     dips_do_not_overlap(duck, lows[..lows.size - 1], offset, gain)
   }
 }
+
+// The level holds, or moves one millisecond along a ramp, or jumps in place of a ramp of no time.
+spec fn is_step(duck: Duck, now: Fraction, next: Fraction) -> Bool {
+  low = Fraction { level: duck.percent, out_of: 100 }
+  step = 100 - duck.percent
+  next.level * now.out_of == now.level * next.out_of
+    or (now.out_of == 100 * duck.up and next.level * now.out_of == (now.level + step) * next.out_of)
+    or (now.out_of == 100 * duck.down
+      and next.level * now.out_of == (now.level - step) * next.out_of)
+    or (duck.up == 0 and now == low)
+    or (duck.down == 0 and next == low)
+}
+
+proof fn each_millisecond_is_a_step(duck: Duck, speaker: Clip, offset: Int) {
+  now = duck_level(duck, speaker, offset)
+  next = duck_level(duck, speaker, offset + 1)
+  claim is_step(duck, now, next)
+
+  prove latest_voice(speaker, offset + 1)
+    == if is_on(speaker, offset + 1) { some(offset + 1) } else { latest_voice(speaker, offset) }
+  prove next_voice(speaker, offset)
+    == if is_on(speaker, offset) { some(offset) } else { next_voice(speaker, offset + 1) }
+}
+
+proof fn a_step_is_small(duck: Duck, now: Fraction, next: Fraction) {
+  rise = 100 * (next.level * now.out_of - now.level * next.out_of)
+  whole_range = (100 - duck.percent) * now.out_of * next.out_of
+
+  require is_step(duck, now, next)
+  require now.out_of > 0, duck.percent * now.out_of <= 100 * now.level
+  require next.out_of > 0, duck.percent * next.out_of <= 100 * next.level
+
+  claim rise * duck.up <= whole_range and -rise * duck.down <= whole_range
+}
