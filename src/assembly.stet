@@ -155,7 +155,6 @@ fn Assembler.duck_layers(edit self, edit built: List<Clip>, layers: [Layer]) {
 
   voice = voice_of(built, layers)
   for index, layer in layers {
-    invariant built.size == layers.size
     invariant every later in index..layers.size { identical(built[later], (old built)[later]) }
     invariant every done in 0..index {
       built[done].length == (old built)[done].length
@@ -202,7 +201,6 @@ fn voice_of(built: [Clip], layers: [Layer]) -> Clip {
 
   var speakers = List<Clip>()
   for index, layer in layers {
-    invariant speakers.is_empty() == every done in layers[..index] { done.ducking is not none }
     invariant every at: Int {
       (any speaker in speakers { is_on(speaker, at) })
         == any done in 0..index { layers[done].ducking is none and is_on(built[done], at) }

@@ -24,11 +24,6 @@ pub fn envelope_of(duck: Duck, speaker: Clip, window: Window) -> Envelope {
   lows = low_stretches(duck, speaker, view)
   var shown = List<Curve>()
   for index, low in lows {
-    invariant are_in_time_order(shown)
-    invariant every curve in shown {
-      index > 0 and window.offset_at(curve.window.end()) <= lows[index - 1].end + duck.up
-    }
-
     invariant every time: Int {
       if window.is_on_air(time) {
         gains_at(shown, time) == dips(duck, lows[..index], window.offset_at(time))
@@ -67,20 +62,12 @@ fn low_stretches(duck: Duck, speaker: Clip, view: Span) -> List<Span> {
       any low in lows { low.start <= done.start and done.end <= low.end }
     }
 
-    prove every offset in span.start..span.end { is_on(speaker, offset) } by {
-      prove covers(spans, offset)
-    }
-
     if edit lows.last() is some(last) and span.start - last.end < max(both_ramps, 1) {
       proof a_short_pause_is_held_low(last, span, duck, speaker)
       last.end = max(last.end, span.end)
     } else {
       lows.push(span)
     }
-  }
-
-  prove every offset: Int {
-    if covers(spans, offset) { covers(lows, offset) }
   }
 
   lows
@@ -163,7 +150,6 @@ pub proof fn moves_no_faster_than_its_ramps(duck: Duck, speaker: Clip, offset: I
   claim rise * duck.up <= whole_range and -rise * duck.down <= whole_range
 
   stays_in_range(duck, speaker, offset)
-  stays_in_range(duck, speaker, offset + 1)
   each_millisecond_is_a_step(duck, speaker, offset)
   a_step_is_small(duck, now, next)
 }

@@ -212,6 +212,8 @@ proof fn order_is_not_heard(a: [Entry], b: [Entry], time: Int) {
     played(a, time).count_of(sound) == played(b, time).count_of(sound)
   } by {
     count_by_entry(a, time, sound)
+
+    // The other list's count is the same sum, in another order.
     count_by_entry(b, time, sound)
     permutation_sum(a, b, entry => entry.sound_at(time).count_of(sound))
   }

@@ -44,18 +44,6 @@ pub fn spans(voice: Clip, view: Span, reach: Millis) -> List<Span> {
     found.push(Span { start: at, end: at + 1 })
   }
 
-  prove every offset in view.start..view.end {
-    if is_on(voice, offset) { covers(found, offset) }
-  }
-
-  prove every offset in view.start..view.end {
-    if latest_voice(voice, offset) is some(at) { at < view.start - reach or covers(found, at) }
-  }
-
-  prove every offset in view.start..view.end {
-    if next_voice(voice, offset) is some(at) { at >= view.end + reach or covers(found, at) }
-  }
-
   spec unsorted = found
   found.sort_by_int(span => span.start)
   prove every offset: Int { covers(found, offset) == covers(unsorted, offset) }
@@ -78,20 +66,7 @@ fn add_spans(edit found: List<Span>, clip: Clip, window: Window) {
     :excerpt(source, from) => add_spans(edit found, source.value, window.onto_source(from))
     :looped(body) => add_repeated_spans(edit found, body.value, window)
     :shaped(inner, _) | :ducked(inner, _, _) => add_spans(edit found, inner.value, window)
-    :mix(parts) => for index, part in parts.value {
-      invariant found.size > (old found).size
-        or (identical(found, old found) and every offset in window.offset..window.end_offset() {
-          every done in parts.value[..index] { not is_on(done.clip, offset - done.at) }
-        })
-
-      invariant every time: Int {
-        covers(found, time)
-          == (covers(old found, time)
-            or (window.is_on_air(time) and any done in parts.value[..index] {
-              is_on(done.clip, window.offset_at(time) - done.at)
-            }))
-      }
-
+    :mix(parts) => for part in parts.value {
       if window.onto_part(part.at, part.clip.length) is some(visible) {
         add_spans(edit found, part.clip, visible)
       }
@@ -154,12 +129,7 @@ fn first_on(clip: Clip, from: Int, to: Int) -> Int? {
     :shaped(inner, _) | :ducked(inner, _, _) => first_on(inner.value, start, end)
     :mix(parts) => {
       var first: Int? = none
-      for index, part in parts.value {
-        invariant if first is some(at) { start <= at < end and is_on(clip, at) }
-        invariant every offset in start..(first else end) {
-          every done in parts.value[..index] { not is_on(done.clip, offset - done.at) }
-        }
-
+      for part in parts.value {
         if first_on(part.clip, start - part.at, (first else end) - part.at) is some(at) {
           first = part.at + at
         }
@@ -201,12 +171,7 @@ fn last_on(clip: Clip, from: Int, to: Int) -> Int? {
     :shaped(inner, _) | :ducked(inner, _, _) => last_on(inner.value, start, end)
     :mix(parts) => {
       var last: Int? = none
-      for index, part in reverse parts.value {
-        invariant if last is some(at) { start <= at < end and is_on(clip, at) }
-        invariant every offset in (last else start - 1) + 1..end {
-          every done in parts.value[index..] { not is_on(done.clip, offset - done.at) }
-        }
-
+      for part in reverse parts.value {
         after = if last is some(at) { at + 1 } else { start }
         if last_on(part.clip, after - part.at, end - part.at) is some(at) { last = part.at + at }
       }

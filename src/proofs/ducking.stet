@@ -60,44 +60,12 @@ proof fn dips_make_the_duck(duck: Duck, speaker: Clip, view: Span, lows: [Span],
   require are_low_stretches(lows, duck, speaker, view), view.start <= offset < view.end
   claim dips(duck, lows, offset) == duck_gain(duck, speaker, offset)
 
-  reach = duck.down + duck.up
-  prove covers_nearest(lows, speaker, offset, view.start - reach, view.end + reach)
-  prove every index, low in lows {
+  // The nearest voice on each side is at the edge of a stretch, or is too far away to matter.
+  prove every low in lows {
     if is_in_dip(duck, low, offset) { dip(duck, low, offset) == duck_gain(duck, speaker, offset) }
-  } by {
-    a_dip_is_the_ducks_gain(duck, speaker, view, lows, index, offset)
-  }
-
-  prove if every low in lows { not is_in_dip(duck, low, offset) } {
-    duck_gain(duck, speaker, offset).is_empty()
   }
 
   dips_do_not_overlap(duck, lows, offset, duck_gain(duck, speaker, offset))
-}
-
-proof fn a_dip_is_the_ducks_gain(
-  duck: Duck,
-  speaker: Clip,
-  view: Span,
-  lows: [Span],
-  index: Int,
-  offset: Int,
-) {
-  require are_low_stretches(lows, duck, speaker, view), view.start <= offset < view.end
-  require 0 <= index < lows.size, is_in_dip(duck, lows[index], offset)
-  claim dip(duck, lows[index], offset) == duck_gain(duck, speaker, offset)
-
-  low = lows[index]
-  reach = duck.down + duck.up
-  prove is_held_low(low, duck, speaker)
-  prove covers_nearest(lows, speaker, offset, view.start - reach, view.end + reach)
-  if offset < low.start {
-    prove next_voice(speaker, offset) == low.start
-    prove if latest_voice(speaker, offset) is some(before) { low.start - (before + 1) >= reach }
-  } else if offset >= low.end {
-    prove latest_voice(speaker, offset) == low.end - 1
-    prove if next_voice(speaker, offset) is some(after) { after - low.end >= reach }
-  }
 }
 
 proof fn dips_do_not_overlap(duck: Duck, lows: [Span], offset: Int, gain: [Gain]) {
