@@ -1,8 +1,8 @@
 # Radio Edits to Playlists
 
-`playout` compiles a script of nested trims, overlays, loops and fades into a flat playout list:
-start times, source offsets and the volume curves to multiply. It goes by the durations that the
-script declares, and never opens an audio file.
+`playout` compiles a script of nested trims, overlays, loops, fades and ducks into a flat playout
+list: start times, source offsets and the volume curves to multiply. It goes by the durations that
+the script declares, and never opens an audio file.
 
     stet build -o tmp/playout
     tmp/playout examples/matinale.radio                  # a table
@@ -98,6 +98,51 @@ item, an overlay of only flexible layers, and an edit of any of them that has no
 A script is rejected if nothing settles a length: two loops that are only overlaid on each other,
 two flexible items in one sequence, or segments that each need the other's `length`.
 
+### Ducking
+
+A layer of an overlay may end with `duck PERCENT down TIME up TIME`. It's then full in the intro, low
+while someone speaks, and back up in the pauses.
+
+```
+recording voix = "voix.wav" 20s
+recording tapis = "tapis.flac" 15s
+
+show édito = overlay {
+  sequence { silence for 5s, voix, silence for 4s }
+  tapis looped fade out 3s duck 25% down 1s up 2s
+}
+```
+
+```
+édito lasts 0:29.000
+   START       END    OFFSET  SOURCE
+0:00.000  0:15.000  0:00.000  tapis.flac
+0:04.000  0:05.000              × linear fade from 1 to 1/4
+0:05.000  0:15.000              × volume 25%
+0:05.000  0:25.000  0:00.000  voix.wav
+0:15.000  0:29.000  0:00.000  tapis.flac
+0:15.000  0:25.000              × volume 25%
+0:25.000  0:27.000              × linear fade from 1/4 to 1
+0:26.000  0:29.000              × linear fade from 1 to 0
+```
+
+PERCENT is whole, from 0% to 99%, and each TIME is from 0 to 1h. The duck comes once, after all of the
+layer's edits, directly inside the overlay's braces, and at least one layer mustn't duck. It changes
+no length, and the layer stays fixed or flexible as it was.
+
+The *voice* is on whenever a layer of that overlay that doesn't duck plays an excerpt, however deeply
+nested, and even at 0%. Silence isn't voice, and ducked layers don't affect each other.
+
+- The layer's gain is PERCENT while the voice is on, and through any pause that's shorter than the two
+  times added together.
+- It falls linearly over the `down` time, arriving just as such a low stretch starts. It rises over
+  the `up` time, from when the stretch ends.
+- A ramp that crosses the layer's start or end is cut there, and keeps its slope.
+- A flexible overlay knows of no voice past the length that it's given.
+- Edits around the overlay work on the result. A trim keeps what's left of each ramp, even if it
+  removes the voice that caused it. Each repeat of a looped overlay is the same, and ducks in nested
+  overlays multiply.
+
 ## The list
 
 Excerpts are in order of their start times. An excerpt's gain is the product of its curves. A curve's
@@ -111,6 +156,11 @@ fade's gain is its level, and an equal-power fade's is sin(level × 90°).
 | an excerpt | `start_ms`, `length_ms`, `recording`, `file`, `offset_ms`, `curves` |
 | a curve of `"type":"volume"` | `start_ms`, `length_ms`, `percent` |
 | a curve of `"type":"fade"` | `start_ms`, `length_ms`, `shape`, and the levels `from` and `to`, each to be divided by `out_of` |
+
+Ducking splits no excerpt. Each low stretch is one volume curve on each excerpt that it meets, and
+each ramp is a linear fade whose `out_of` is 100 times its whole time in milliseconds. So
+`25% down 1s` goes from 100000 to 25000 out of 100000, and a ramp of no time has no curve. A duck's
+curves are in time order, after those from outside its overlay, and before the layer's own.
 
 ## What's proved, and what's tested
 
@@ -130,7 +180,7 @@ collected. src/timing.stet defines them.
 **Each edit** is proved for whatever it's given. src/meaning.stet defines how edits sound.
 
 - A trim is accepted just when it lies inside what it trims, and what it keeps sounds as it did
-  before, fades included.
+  before, fades and ducks included.
 - A loop repeats without gaps for the length that it's given.
 - A fade is accepted just when it fits. A fade or a volume adds its gain to all that's heard, and
   moves nothing.
@@ -138,11 +188,20 @@ collected. src/timing.stet defines them.
 - A sequence's next item starts just when the others end, or earlier by the length of its crossfade.
   A crossfade fades its two neighbors in step, and nothing else.
 
+**A duck** is proved for any layer and any voice. src/meaning.stet defines its gain.
+
+- It adds that gain to all that's heard of its layer, and changes no time, offset, length or other
+  gain.
+- Whenever anything of the voice is heard, the gain is exactly PERCENT. It's never below that or above
+  full, and from one millisecond to the next it moves no faster than its ramp in that direction.
+- When an overlay's layers are ducked, each gets the percentage and times that are written on it, and
+  the voice is just the layers that don't duck.
+
 **The list** is proved for every assembled edit.
 
 - No excerpt reaches outside its recording's declared duration, and no curve outside its excerpt.
 - At every millisecond, the list plays just what the edit describes: the same recordings, at the
-  same offsets, at the same point of each fade.
+  same offsets, at the same point of each fade and duck, however it was trimmed.
 - The list is in order of start times.
 - The JSON states that list exactly. Moving steadily between a curve's printed levels gives the
   original fade's level at each millisecond, however it was trimmed.
@@ -158,10 +217,13 @@ works out that order, and the proofs about lengths rely on it.
 - That assembling passes each edit the parts, times, shape and volume that the script wrote, and that
   a flexible part's fade out finishes at its `to` or `for`. The proofs only show that the lengths
   come out right.
-- Where the list splits its excerpts, and the order of those that start together.
+- That assembling ducks every overlay that asks for it, and plays the ducked layers.
+- Where the list splits its excerpts, and the order of those that start together. That includes that
+  ducking splits none, and that a low stretch is one curve.
+- That what's trimmed away isn't worked through.
 - The table. Its levels come from the same proved function as the JSON's, and reducing them to
   fractions is proved exact, but writing its rows isn't proved.
 
 For those, src/compiler.tests compares the table and the JSON of generated scripts, byte for byte,
-with a separate model that splices tape (src/model/). The scripts use every edit, and some have
-segments that refer to each other or to themselves. Both have to reject the same scripts.
+with a separate model that splices tape (src/model/). The scripts use every edit and ducks, and some
+have segments that refer to each other or to themselves. Both have to reject the same scripts.
