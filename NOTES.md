@@ -1,7 +1,9 @@
 # Notes
 
 ## Open questions
-None.
+- Should an excerpt be left out if only a `duck 0%` holds it at 0% from its start to its end? The
+  ticket on muting leaves out what's at 0% throughout, but rule 8 says that a duck never changes which
+  excerpts are listed, and the ticket doesn't name that rule. So for now such an excerpt stays.
 
 ## Rules that must always hold
 1. No excerpt reaches outside its recording.
@@ -15,6 +17,8 @@ None.
    full, and never moves faster than its ramps, however the show is trimmed.
 8. Ducking changes only volume. With each `duck` taken out, the list has the same excerpts, times and
    offsets, and all its other curves.
+9. Nothing that can be heard is left out.
+10. Leaving out what's muted changes no other excerpt's times, offset or curves, nor their order.
 
 ## Other rules
 - The formats in README.md are the ones that the station uses. Keywords and messages are in English,
@@ -32,7 +36,10 @@ None.
 - A crossfade can't be longer than either neighbor, and fades only those two. Fades may overlap, and
   then they multiply.
 - Something that lasts no time is allowed and adds no excerpt, but can't be looped.
-- An excerpt at `volume 0%` is still listed, and a volume may be over 100%.
+- An excerpt is muted if `volume 0%` is on it or on anything around it, whatever its other volumes.
+  It's left out of the list with all of its curves, but keeps its time, is still voice to a duck, and
+  is still checked. One that's only quiet, faded or ducked stays.
+- A volume may be over 100%.
 - Excerpts that start together are listed in the order that they were written in. Adjacent excerpts
   are never merged.
 - A file name is passed on as it's written, except that the table shows a control character as �, and
