@@ -111,10 +111,6 @@ test "every layer that doesn't duck is voice, even at 0%, and no other is" {
     0:02.000  0:09.000              × volume 50%
     0:09.000  0:11.000              × linear fade from 1/2 to 1
     0:02.000  0:05.000  0:00.000  voix.wav
-    0:04.000  0:05.000  0:00.000  up.wav
-    0:04.000  0:05.000              × volume 0%
-    0:05.000  0:06.000  0:00.000  up.wav
-    0:05.000  0:06.000              × volume 0%
     0:08.000  0:09.000  0:00.000  up.wav
 
     """

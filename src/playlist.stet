@@ -69,7 +69,7 @@ pub fn flatten(clip: Clip) -> List<Entry> {
 }
 
 // Adds what the window shows of the clip, under the curves of the edits around it. What has been
-// trimmed away is never expanded.
+// trimmed away or muted is never expanded.
 fn add_entries(edit entries: List<Entry>, clip: Clip, window: Window, outer: [Envelope]) {
   proved require window.offset + window.length <= clip.length
   claim entries.size > (old entries).size or identical(entries, old entries)
@@ -83,6 +83,8 @@ fn add_entries(edit entries: List<Entry>, clip: Clip, window: Window, outer: [En
     :excerpt(source, from) =>
       add_entries(edit entries, source.value, window.onto_source(from), outer)
     :looped(body) => add_repeats(edit entries, body.value, window, outer)
+    // Only a written volume mutes. A duck to 0% mustn't change which excerpts are listed.
+    :shaped(_, :volume(0)) => {}
     :shaped(inner, effect) => {
       (at, length) = effect.extent(clip.length)
       var all = copy outer

@@ -84,6 +84,11 @@ test "a volume applies to its own layer alone" {
   expect entries[1].curves.is_empty()
 }
 
+test "a muted item is left out of every repeat, and keeps its time" {
+  body = sequence([tape("a", 4), tape("b", 6).shaped(:volume(0))])
+  expect summary(body.looped(30).excerpt(5, 30)) == ["5 a 0..4", "15 a 0..4"]
+}
+
 test "trimming through a crossfade keeps both of its halves in step" {
   var pair = clips.Sequence()
   pair.push(tape("a", 10))
@@ -129,4 +134,9 @@ test "a trim keeps a duck's curves, even without the voice that caused them" {
     == [curve(low, 0, 19, 1)]
   expect flatten(tape("a", 100).ducked(duck, speech(10)).excerpt(19, 23))[0].curves
     == [curve(rise, 0, 4, 2), curve(fall, 2, 0, 2)]
+}
+
+test "an excerpt stays if only a duck holds it at 0%" {
+  entries = flatten(tape("a", 5).ducked(Duck { ..duck, percent: 0 }, tape("v", 5)))
+  expect entries.size == 1 and entries[0].curves == [curve(:volume(0), 0, 0, 5)]
 }

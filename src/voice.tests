@@ -1,5 +1,6 @@
 import random
 import ./clips { Recording }
+import ./curves { Percent }
 import ./millis { hour, max_millis }
 import ./playlist
 
@@ -29,28 +30,28 @@ test "a loop isn't worked through outside the view, nor anywhere if it's silent"
   expect spans(clips.silence(1).looped(max_millis), span(middle / 2, middle), middle).is_empty()
 }
 
-fn any_clip(edit rng: random.Rng, depth: Int) -> Clip {
+fn any_clip(edit rng: random.Rng, depth: Int, volume: Percent) -> Clip {
   if depth == 0 {
     return if rng.chance(0.4) { tape(rng.below(4)) } else { clips.silence(rng.below(6)) }
   }
 
-  inner = any_clip(edit rng, depth - 1)
+  inner = any_clip(edit rng, depth - 1, volume)
   match rng.below(6) {
     0 if inner.length > 0 => inner.looped(rng.below(25))
     1 => {
       to = rng.below(inner.length + 1)
       inner.excerpt(rng.below(to + 1), to)
     }
-    2 => inner.shaped(:volume(0))
-    3 => clips.overlay([inner, any_clip(edit rng, depth - 1)])
-    else => sequence([inner, any_clip(edit rng, depth - 1)])
+    2 => inner.shaped(:volume(volume))
+    3 => clips.overlay([inner, any_clip(edit rng, depth - 1, volume)])
+    else => sequence([inner, any_clip(edit rng, depth - 1, volume)])
   }
 }
 
-test "the voice is on just when its playout list has an excerpt" (seed: u64) {
-  var rng = random.new(seed)
-  voice = any_clip(edit rng, 4)
-  entries = playlist.flatten(voice)
+test "the voice is on just when its playout list has an excerpt, once unmuted" (seed: u64) {
+  var rng = random.new(seed), same_rng = random.new(seed)
+  voice = any_clip(edit rng, 4, 0)
+  entries = playlist.flatten(any_clip(edit same_rng, 4, 100))
   for _ in 0..30 {
     start = rng.below(voice.length + 3)
     view = span(start, start + 1 + rng.below(12))

@@ -19,7 +19,8 @@ pub fn CueSheet.new(name: Str, heard: Tape, unit: Int) -> CueSheet {
     }
   }
 
-  CueSheet { name, length: heard.size, cues: cues.values(), unit }
+  kept = cues.values().filter(cue => not cue.sounds.all(sound => sound.is_muted))
+  CueSheet { name, length: heard.size, cues: kept, unit }
 }
 
 fn Cue.stretches(self) -> List<Stretch> {

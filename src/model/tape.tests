@@ -14,6 +14,8 @@ pub data Sound {
   gains: List<Gain?> = [],
   // The layer, item or repeat that leads to the recording, in each group and loop around it.
   path: List<Int> = [],
+  // Whether a `volume 0%` is around the recording. A duck's 0% doesn't count.
+  is_muted: Bool = false,
 }
 
 pub type Gain = volume(percent: Int) | fade(Step)
@@ -70,7 +72,7 @@ pub fn Studio.splice(self, part: Edit, room: Int?) -> Tape? {
     :first(inner, length) => @excerpt(inner, 0, try @watch.time(length))
     :fade_in(inner, ramp) => @fade_in(try @splice(inner, room), ramp)
     :fade_out(inner, ramp) => @fade_out(try @splice(inner, room), ramp)
-    :volume(inner, percent) => scaled(try @splice(inner, room), _ => :volume(percent))
+    :volume(inner, percent) => at_volume(try @splice(inner, room), percent)
     :overlay(layers) => @overlay(layers, room)
     :sequence(items) => @sequence(items, room)
   }
@@ -203,6 +205,14 @@ fn mixed(take tape: Tape, other: Tape, at: Int, place: Int) -> Tape {
 fn inside(take sounds: List<Sound>, place: Int) -> List<Sound> {
   for edit sound in sounds { sound.path.insert(0, place) }
   sounds
+}
+
+fn at_volume(take tape: Tape, percent: Int) -> Tape {
+  for edit sounds in tape {
+    for edit sound in sounds { sound.is_muted = sound.is_muted or percent == 0 }
+  }
+
+  scaled(tape, _ => :volume(percent))
 }
 
 fn scaled(take tape: Tape, gain_at: fn(Int) -> Gain?) -> Tape {
