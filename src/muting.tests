@@ -1,0 +1,107 @@
+// Whole scripts that mute. Each list that's written out in full is one that the owner gave.
+import ./compiler { Playout }
+import ./json_list
+import ./problem { Problem }
+import ./text_list
+
+const recordings = """
+  recording voix = "voix.wav" 20s
+  recording tapis = "tapis.flac" 15s
+  recording bip = "bip.wav" 1s
+  """
+
+fn compiled(script: Str, segment: Text? = none) -> Playout {
+  compiler.compile("{recordings}\n{script}", segment)
+}
+
+fn table_of(script: Str) -> Text { text_list.render(compiled(script)) }
+
+test "a muted take is left out, and nothing moves up" {
+  list = """
+    essai lasts 0:36.000
+       START       END    OFFSET  SOURCE
+    0:00.000  0:01.000  0:00.000  bip.wav
+    0:21.000  0:36.000  0:00.000  tapis.flac
+
+    """
+  expect table_of(`show essai = sequence { bip, voix volume 0%, tapis }`) == list
+}
+
+test "the music makes room for a muted stand-in" {
+  script = """
+    show direct = overlay \{
+      sequence \{ silence for 3s, bip looped for 6s volume 0%, silence for 4s }
+      tapis looped duck 25% down 1s up 2s
+    }
+    """
+  list = """
+    direct lasts 0:13.000
+       START       END    OFFSET  SOURCE
+    0:00.000  0:13.000  0:00.000  tapis.flac
+    0:02.000  0:03.000              × linear fade from 1 to 1/4
+    0:03.000  0:09.000              × volume 25%
+    0:09.000  0:11.000              × linear fade from 1/4 to 1
+
+    """
+  expect table_of(script) == list
+}
+
+test "no volume brings a take back, and its neighbors keep their crossfades, however quiet" {
+  script = """
+    show fondu = sequence \{
+      tapis, crossfade 2s, voix volume 0% volume 200%
+      crossfade 500ms equal-power, bip volume 1% volume 1%
+    }
+    """
+  list = `{"name":"fondu","length_ms":33500,"excerpts":[`
+    + `{"start_ms":0,"length_ms":15000,"recording":"tapis","file":"tapis.flac",`
+    + `"offset_ms":0,"curves":[`
+    + `{"type":"fade","start_ms":13000,"length_ms":2000,`
+    + `"shape":"linear","from":2000,"to":0,"out_of":2000}]},`
+    + `{"start_ms":32500,"length_ms":1000,"recording":"bip","file":"bip.wav",`
+    + `"offset_ms":0,"curves":[`
+    + `{"type":"fade","start_ms":32500,"length_ms":500,`
+    + `"shape":"equal-power","from":0,"to":500,"out_of":500},`
+    + `{"type":"volume","start_ms":32500,"length_ms":1000,"percent":1},`
+    + `{"type":"volume","start_ms":32500,"length_ms":1000,"percent":1}]}]}`
+    + "\n"
+  expect json_list.render(compiled(script)) == list
+}
+
+test "a muted group leaves out all that's in it, when its segment is listed alone" {
+  script = """
+    segment muet = overlay \{ voix volume 150%, tapis looped fade out 3s } volume 0% from 2s to 19s
+    show tout = sequence \{ bip, muet }
+    """
+  list = `{"name":"muet","length_ms":17000,"excerpts":[]}` + "\n"
+  expect json_list.render(compiled(script, "muet")) == list
+}
+
+test "if nothing is left, the list is that of a silence" {
+  list = """
+    vide lasts 0:20.000
+    START  END  OFFSET  SOURCE
+
+    """
+  expect table_of("show vide = voix fade in 2s volume 0%") == list
+  expect table_of("show vide = silence for 20s") == list
+}
+
+test "a fade from silence stays, and the columns only fit the rows that are left" {
+  script = `show nuit = sequence { voix fade in 10s for 1ms, tapis looped volume 0% } for 2h`
+  list = """
+    nuit lasts 2:00:00.000
+       START       END    OFFSET  SOURCE
+    0:00.000  0:00.001  0:00.000  voix.wav
+    0:00.000  0:00.001              × linear fade from 0 to 1/10000
+
+    """
+  expect table_of(script) == list
+}
+
+test "what's muted is still checked" {
+  script = `show faux = sequence { bip, voix to 21s volume 0% }`
+  message = table_of(script) catch Problem(problem) { problem.message }
+  expect table_of(script) fails Problem { .. }
+  expect message.contains("0:21.000")
+}
