@@ -71,8 +71,9 @@ test "whatever the model hears nothing of can be looped for the longest time" (s
   studio = Studio { watch: Stopwatch(script) }
   for index in 0..script.segments.size {
     heard = studio.splice(:named(index), none) else continue
-    from = heard.find_where(sounds => sounds.is_empty()) else continue
-    to = from + (heard[from..].find_where(sounds => not sounds.is_empty()) else heard.size - from)
+    is_silent = heard.map(sounds => sounds.all(sound => sound.is_muted))
+    from = is_silent.find(true) else continue
+    to = from + (is_silent[from..].find(false) else heard.size - from)
     show = "show pause = s{index} from {from}ms to {to}ms looped from 1ms to {max_millis}ms"
     expect compile(script.text(1) + show).entries.is_empty()
   }
@@ -114,6 +115,21 @@ test "taking out each duck leaves the same excerpts, and all their other curves"
 
       expect kept == other.curves.size
     }
+  }
+}
+
+// A generated script has no 1% of its own, so that marks just what was muted.
+test "muting takes out the muted excerpts, and changes nothing else" (seed: u64) {
+  var writer = Author { rng: random.new(seed) }
+  script = grow_script(edit writer, 30, 1)
+  text = script.text(1).replace("volume 25%", "volume 0%")  // This mutes twice as often.
+  for index, segment in script.segments {
+    if script.is_flexible(segment) { continue }
+
+    muted = compile(text, "s{index}")
+    var quiet = compile(text.replace("volume 0%", "volume 1%"), "s{index}")
+    quiet.entries.retain(entry => not entry.curves.any(curve => curve.effect is :volume(1)))
+    expect (text, json_list.render(muted)) == (text, json_list.render(quiet))
   }
 }
 

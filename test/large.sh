@@ -81,6 +81,21 @@ echo 'a duck under the end of a billion excerpts'
 } | expect_excerpts 2
 expect_curves 'volume 0%' 1
 
+echo 'a day of 10,000 muted stand-ins over one ducked recording'
+{
+  echo 'recording long = "long.wav" 24h show all = overlay { sequence {'
+  repeat 10000 'silence for 2s, voix for 100ms looped for 4s volume 0%%, silence for 2640ms'
+  echo '} long duck 25% down 1s up 2s }'
+} | expect_excerpts 1
+expect_curves 'volume 25%' 10000
+
+echo 'a billion muted excerpts, and a muted millisecond that loops for years'
+{
+  echo 'segment s0 = tapis'
+  repeat 30 'segment s%d = sequence { s%d, s%d }'
+  echo 'show all = sequence { s30 volume 0%, voix for 1ms volume 0% looped for 100000h, voix }'
+} | expect_excerpts 1
+
 echo 'the deepest ducks, nested in the music and in the voice'
 {
   echo 'recording bip = "bip.wav" 1ms show all ='; repeat 3997 'overlay { bip'; echo tapis
