@@ -30,6 +30,29 @@ pub spec fn heard_in_mix(parts: [Part], offset: Int, gains: [Gain]) -> [Sound] {
   heard_in_mix(parts[..parts.size - 1], offset, gains) + heard(last.clip, offset - last.at, gains)
 }
 
+// What's heard, less all that's inside a `volume 0%`. A duck mutes nothing, even at 0%.
+pub spec fn unmuted(clip: Clip, offset: Int, gains: [Gain]) -> [Sound] {
+  if not 0 <= offset < clip.length { return [] }
+
+  match clip.content {
+    :recording(source) => [Sound { source: source.value, offset, gains }]
+    :excerpt(source, from) => unmuted(source.value, from + offset, gains)
+    :looped(body) => unmuted(body.value, offset % body.length, gains)
+    :shaped(_, :volume(0)) => []
+    :shaped(inner, effect) =>
+      unmuted(inner.value, offset, gains + gain_of(effect, offset, clip.length))
+    :ducked(layer, duck, voice) =>
+      unmuted(layer.value, offset, gains + duck_gain(duck, voice.value, offset))
+    :mix(parts) => unmuted_in_mix(parts.value, offset, gains)
+  }
+}
+
+pub spec fn unmuted_in_mix(parts: [Part], offset: Int, gains: [Gain]) -> [Sound] {
+  last = parts.last() else return []
+  unmuted_in_mix(parts[..parts.size - 1], offset, gains)
+    + unmuted(last.clip, offset - last.at, gains)
+}
+
 // A volume applies throughout a clip, a fade in at its beginning and a fade out at its end.
 pub spec fn gain_of(effect: Effect, offset: Int, clip_length: Int) -> [Gain] {
   match effect {
@@ -189,4 +212,34 @@ proof fn outer_gains_reach_each_part(parts: [Part], offset: Int, outer: [Gain], 
   last = parts.last() else return
   outer_gains_reach_each_part(parts[..parts.size - 1], offset, outer, gains)
   outer_gains_only_multiply(last.clip, offset - last.at, outer, gains)
+}
+
+// Whether anything of a clip is left after muting doesn't depend on the gains around it.
+pub proof fn gains_mute_nothing(clip: Clip, offset: Int, a: [Gain], b: [Gain]) {
+  claim unmuted(clip, offset, a).is_empty() == unmuted(clip, offset, b).is_empty()
+
+  if not 0 <= offset < clip.length { return }
+
+  match clip.content {
+    :recording(_) => {}
+    :excerpt(source, from) => gains_mute_nothing(source.value, from + offset, a, b)
+    :looped(body) => gains_mute_nothing(body.value, offset % body.length, a, b)
+    :shaped(inner, effect) => {
+      gain = gain_of(effect, offset, clip.length)
+      gains_mute_nothing(inner.value, offset, a + gain, b + gain)
+    }
+    :ducked(layer, duck, voice) => {
+      gain = duck_gain(duck, voice.value, offset)
+      gains_mute_nothing(layer.value, offset, a + gain, b + gain)
+    }
+    :mix(parts) => gains_mute_no_part(parts.value, offset, a, b)
+  }
+}
+
+proof fn gains_mute_no_part(parts: [Part], offset: Int, a: [Gain], b: [Gain]) {
+  claim unmuted_in_mix(parts, offset, a).is_empty() == unmuted_in_mix(parts, offset, b).is_empty()
+
+  last = parts.last() else return
+  gains_mute_no_part(parts[..parts.size - 1], offset, a, b)
+  gains_mute_nothing(last.clip, offset - last.at, a, b)
 }

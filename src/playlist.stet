@@ -3,7 +3,7 @@ import ./clips { Clip, Recording }
 import ./curves { Curve }
 import ./ducking
 import ./envelope { Envelope, gains_at }
-import ./meaning { Gain, Sound, heard, heard_in_mix }
+import ./meaning { Gain, Sound, unmuted, unmuted_in_mix }
 import ./window { Window }
 
 // One line of the playout list. Its volume is the product of its curves, the outermost of which is
@@ -37,7 +37,7 @@ spec fn gains_under(envelopes: [Envelope], time: Int) -> [Gain] {
 // Returns what should be heard of a clip at this time, through a window and under some curves.
 spec fn shown(clip: Clip, window: Window, outer: [Envelope], time: Int) -> [Sound] {
   if window.is_on_air(time) {
-    heard(clip, window.offset_at(time), gains_under(outer, time))
+    unmuted(clip, window.offset_at(time), gains_under(outer, time))
   } else {
     []
   }
@@ -46,9 +46,11 @@ spec fn shown(clip: Clip, window: Window, outer: [Envelope], time: Int) -> [Soun
 // Returns the entries in order of their start times. Those that start together stay in the order
 // that they were written in.
 pub fn flatten(clip: Clip) -> List<Entry> {
-  // At every millisecond, the list plays just what the clip describes, at the same point of each
-  // fade.
-  claim every time: Int { is_permutation(played(result, time), heard(clip, time, [])) }
+  // At every millisecond, the list plays just what the clip describes and doesn't mute, at the same
+  // point of each fade.
+  claim every time: Int {
+    is_permutation(played(result, time), unmuted(clip, time, []))
+  }
 
   claim every i in 1..result.size { result[i - 1].window.start <= result[i].window.start }
 
@@ -104,7 +106,7 @@ fn add_entries(edit entries: List<Entry>, clip: Clip, window: Window, outer: [En
         played(entries, time)
           == played(old entries, time)
             + if window.is_on_air(time) {
-              heard_in_mix(parts.value[..index], window.offset_at(time), gains_under(outer, time))
+              unmuted_in_mix(parts.value[..index], window.offset_at(time), gains_under(outer, time))
             } else {
               []
             }
@@ -125,7 +127,7 @@ fn add_repeats(edit entries: List<Entry>, body: Clip, window: Window, outer: [En
     played(entries, time)
       == played(old entries, time)
         + if window.is_on_air(time) {
-          heard(body, window.offset_at(time) % body.length, gains_under(outer, time))
+          unmuted(body, window.offset_at(time) % body.length, gains_under(outer, time))
         } else {
           []
         }
@@ -136,7 +138,7 @@ fn add_repeats(edit entries: List<Entry>, body: Clip, window: Window, outer: [En
       played(entries, time)
         == played(old entries, time)
           + if window.is_on_air(time) and window.offset_at(time) < repeat * body.length {
-            heard(body, window.offset_at(time) % body.length, gains_under(outer, time))
+            unmuted(body, window.offset_at(time) % body.length, gains_under(outer, time))
           } else {
             []
           }
@@ -149,13 +151,14 @@ fn add_repeats(edit entries: List<Entry>, body: Clip, window: Window, outer: [En
       // If a whole repeat adds nothing, neither will the rest, and there may be billions of them.
       if visible.length == body.length and entries.size == count {
         prove every time: Int {
-          heard(body, window.offset_at(time) % body.length, gains_under(outer, time)).is_empty()
+          unmuted(body, window.offset_at(time) % body.length, gains_under(outer, time)).is_empty()
         } by {
-          is_always_silent(
+          offset = window.offset_at(time) % body.length
+          prove shown(body, visible, outer, visible.start + offset).is_empty()
+          meaning.gains_mute_nothing(
             body,
-            visible,
-            outer,
-            window.offset_at(time) % body.length,
+            offset,
+            gains_under(outer, visible.start + offset),
             gains_under(outer, time),
           )
         }
@@ -164,22 +167,6 @@ fn add_repeats(edit entries: List<Entry>, body: Clip, window: Window, outer: [En
       }
     }
   }
-}
-
-// A clip that's silent under some curves is silent under any gains.
-proof fn is_always_silent(
-  clip: Clip,
-  whole: Window,
-  outer: [Envelope],
-  offset: Int,
-  gains: [Gain],
-) {
-  require whole.offset == 0, whole.length == clip.length
-  require shown(clip, whole, outer, whole.start + offset).is_empty()
-  claim heard(clip, offset, gains).is_empty()
-
-  meaning.outer_gains_only_multiply(clip, offset, gains_under(outer, whole.start + offset), [])
-  meaning.outer_gains_only_multiply(clip, offset, gains, [])
 }
 
 fn curves_during(envelopes: [Envelope], excerpt: Window) -> List<Curve> {
