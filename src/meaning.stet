@@ -243,3 +243,51 @@ proof fn gains_mute_no_part(parts: [Part], offset: Int, a: [Gain], b: [Gain]) {
   gains_mute_no_part(parts[..parts.size - 1], offset, a, b)
   gains_mute_nothing(last.clip, offset - last.at, a, b)
 }
+
+// Whether these gains multiply to nothing because one of them is 0%.
+pub spec fn has_zero_volume(gains: [Gain]) -> Bool {
+  any gain in gains { gain.effect is :volume(0) }
+}
+
+// Whether `kept` has the sound as often as `all` does, or less often if it's at 0%.
+pub spec fn keeps_if_audible(kept: [Sound], all: [Sound], sound: Sound) -> Bool {
+  lost = all.count_of(sound) - kept.count_of(sound)
+  lost == 0 or (lost > 0 and has_zero_volume(sound.gains))
+}
+
+pub proof fn muting_loses_nothing_audible(clip: Clip, offset: Int, gains: [Gain], sound: Sound) {
+  claim keeps_if_audible(unmuted(clip, offset, gains), heard(clip, offset, gains), sound)
+
+  // No gain further in can undo a 0%.
+  claim if has_zero_volume(gains) and heard(clip, offset, gains).count_of(sound) > 0 {
+    has_zero_volume(sound.gains)
+  }
+
+  if not 0 <= offset < clip.length { return }
+
+  match clip.content {
+    :recording(_) => {}
+    :excerpt(source, from) =>
+      muting_loses_nothing_audible(source.value, from + offset, gains, sound)
+    :looped(body) => muting_loses_nothing_audible(body.value, offset % body.length, gains, sound)
+    :shaped(inner, effect) => {
+      gain = gain_of(effect, offset, clip.length)
+      muting_loses_nothing_audible(inner.value, offset, gains + gain, sound)
+    }
+    :ducked(layer, duck, voice) => {
+      gain = duck_gain(duck, voice.value, offset)
+      muting_loses_nothing_audible(layer.value, offset, gains + gain, sound)
+    }
+    :mix(parts) => muting_loses_no_audible_part(parts.value, offset, gains, sound)
+  }
+}
+
+proof fn muting_loses_no_audible_part(parts: [Part], offset: Int, gains: [Gain], sound: Sound) {
+  all = heard_in_mix(parts, offset, gains)
+  claim keeps_if_audible(unmuted_in_mix(parts, offset, gains), all, sound)
+  claim if has_zero_volume(gains) and all.count_of(sound) > 0 { has_zero_volume(sound.gains) }
+
+  last = parts.last() else return
+  muting_loses_no_audible_part(parts[..parts.size - 1], offset, gains, sound)
+  muting_loses_nothing_audible(last.clip, offset - last.at, gains, sound)
+}

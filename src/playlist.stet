@@ -3,7 +3,7 @@ import ./clips { Clip, Recording }
 import ./curves { Curve }
 import ./ducking
 import ./envelope { Envelope, gains_at }
-import ./meaning { Gain, Sound, unmuted, unmuted_in_mix }
+import ./meaning { Gain, Sound, heard, keeps_if_audible, unmuted, unmuted_in_mix }
 import ./window { Window }
 
 // One line of the playout list. Its volume is the product of its curves, the outermost of which is
@@ -50,6 +50,15 @@ pub fn flatten(clip: Clip) -> List<Entry> {
   // point of each fade.
   claim every time: Int {
     is_permutation(played(result, time), unmuted(clip, time, []))
+  }
+
+  // Nothing that can be heard is left out, and nothing that stays is moved, doubled or changed.
+  claim every time: Int {
+    every sound: Sound {
+      keeps_if_audible(played(result, time), heard(clip, time, []), sound)
+    }
+  } by {
+    meaning.muting_loses_nothing_audible(clip, time, [], sound)
   }
 
   claim every i in 1..result.size { result[i - 1].window.start <= result[i].window.start }
