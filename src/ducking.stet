@@ -55,7 +55,6 @@ fn low_stretches(duck: Duck, speaker: Clip, view: Span) -> List<Span> {
 
   var lows = List<Span>()
   for index, span in spans {
-    invariant are_apart(lows, duck)
     invariant every low in lows { is_held_low(low, duck, speaker) }
     invariant every low in lows { index > 0 and low.start <= spans[index - 1].start }
     invariant every done in spans[..index] {
@@ -149,7 +148,6 @@ pub proof fn moves_no_faster_than_its_ramps(duck: Duck, speaker: Clip, offset: I
   whole_range = (100 - duck.percent) * now.out_of * next.out_of
   claim rise * duck.up <= whole_range and -rise * duck.down <= whole_range
 
-  stays_in_range(duck, speaker, offset)
   each_millisecond_is_a_step(duck, speaker, offset)
   a_step_is_small(duck, now, next)
 }

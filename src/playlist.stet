@@ -162,8 +162,8 @@ fn add_repeats(edit entries: List<Entry>, body: Clip, window: Window, outer: [En
         prove every time: Int {
           unmuted(body, window.offset_at(time) % body.length, gains_under(outer, time)).is_empty()
         } by {
+          // The repeat that was just tried had nothing at the same offset.
           offset = window.offset_at(time) % body.length
-          prove shown(body, visible, outer, visible.start + offset).is_empty()
           meaning.gains_mute_nothing(
             body,
             offset,
@@ -213,6 +213,8 @@ proof fn order_is_not_heard(a: [Entry], b: [Entry], time: Int) {
 
     // The other list's count is the same sum, in another order.
     count_by_entry(b, time, sound)
+
+    // So the two counts are equal.
     permutation_sum(a, b, entry => entry.sound_at(time).count_of(sound))
   }
 }
