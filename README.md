@@ -78,7 +78,7 @@ starts a quarter of the way up its fade, while `a from 1s fade in 4s` starts fro
 | `for TIME` | The first TIME of it, as in `a from 10s for 5s` or `silence for 2s`. |
 | `looped` | Repeated for as long as is needed. The last repeat is cut short. |
 | `fade in TIME`, `fade out TIME` | A fade at its beginning or its end. |
-| `volume 25%` | A constant gain, in whole percent. |
+| `volume 25%` | A constant gain, in whole percent. `volume 0%` [mutes](#whats-left-out). |
 
 A fade or a crossfade is `linear`, unless its time is followed by `equal-power`.
 
@@ -162,6 +162,18 @@ each ramp is a linear fade whose `out_of` is 100 times its whole time in millise
 `25% down 1s` goes from 100000 to 25000 out of 100000, and a ramp of no time has no curve. A duck's
 curves are in time order, after those from outside its overlay, and before the layer's own.
 
+### What's left out
+
+An excerpt is *muted* if `volume 0%` is on its recording or on anything around it. It's left out of
+the table and the JSON with all of its curves, and no other volume brings it back.
+
+- What's muted keeps its time, so nothing moves up, and a neighbor keeps its own side of a crossfade.
+  If nothing is left, the list is that of a silence of the same length.
+- It's still voice, so music ducks under a muted stand-in. It's still checked for mistakes too.
+- An excerpt that's only quiet stays, even at 1% of 1%. So does one that fades from or to silence.
+- A duck never changes which excerpts are listed, so one stays even if a `duck 0%` holds it at 0% from
+  its start to its end.
+
 ## What's proved, and what's tested
 
 The compiler parses a script, works out its lengths, assembles it from edits, flattens those, and
@@ -200,8 +212,9 @@ collected. src/timing.stet defines them.
 **The list** is proved for every assembled edit.
 
 - No excerpt reaches outside its recording's declared duration, and no curve outside its excerpt.
-- At every millisecond, the list plays just what the edit describes: the same recordings, at the
-  same offsets, at the same point of each fade and duck, however it was trimmed.
+- At every millisecond, the list plays just what the edit describes and doesn't mute: the same
+  recordings, at the same offsets, at the same point of each fade and duck, however it was trimmed.
+- Nothing that can be heard is left out: whatever is missing from a millisecond is at volume 0% then.
 - The list is in order of start times.
 - The JSON states that list exactly. Moving steadily between a curve's printed levels gives the
   original fade's level at each millisecond, however it was trimmed.
@@ -219,8 +232,10 @@ works out that order, and the proofs about lengths rely on it.
   come out right.
 - That assembling ducks every overlay that asks for it, and plays the ducked layers.
 - Where the list splits its excerpts, and the order of those that start together. That includes that
-  ducking splits none, and that a low stretch is one curve.
-- That what's trimmed away isn't worked through.
+  ducking splits none, that a low stretch is one curve, and that leaving out what's muted splits,
+  joins or reorders no other excerpt or curve.
+- That what's muted is still checked.
+- That what's trimmed away isn't worked through, nor what's muted, unless it's a duck's voice.
 - The table. Its levels come from the same proved function as the JSON's, and reducing them to
   fractions is proved exact, but writing its rows isn't proved.
 
