@@ -176,16 +176,17 @@ the table and the JSON with all of its curves, and no other volume brings it bac
 
 ## What's proved, and what's tested
 
-The compiler parses a script, works out its lengths, assembles it from edits, flattens those, and
-prints the result. The proofs cover the runs that finish, and don't limit time or memory.
+The compiler reads a script, works out its lengths, assembles the show from edits, flattens it into a
+list, and prints that. The proofs don't reach all the way from the script to the list: it's only
+tested that the edits that get assembled are the ones that you wrote. Nor do they limit time or
+memory, or rule out a crash.
 
-**Lengths** are proved for every script that's accepted, once its definitions have been parsed and
-collected. src/timing.stet defines them.
+**Lengths** are proved for every script that's accepted. src/timing.stet defines them.
 
 - Each segment is built to the length that its definition comes to, and `length(x)` gives that same
   length. Sums and differences of times are exact.
-- No segment that has a length of its own depends on that length, directly or through others, even
-  if it isn't played.
+- A script is rejected if a fixed segment's length depends on itself, directly or through others,
+  even if that segment isn't played.
 - A flexible part exactly fills the time that it's given, and is never built without one. Beneath a
   voice, it ends just when the longest fixed layer does.
 
@@ -209,22 +210,23 @@ collected. src/timing.stet defines them.
 - When an overlay's layers are ducked, each gets the percentage and times that are written on it, and
   the voice is just the layers that don't duck.
 
-**The list** is proved for every assembled edit.
+**The list** is proved for any show or segment, once it's assembled.
 
 - No excerpt reaches outside its recording's declared duration, and no curve outside its excerpt.
-- At every millisecond, the list plays just what the edit describes and doesn't mute: the same
-  recordings, at the same offsets, at the same point of each fade and duck, however it was trimmed.
+- At every millisecond, the list plays all of the show that isn't muted, and nothing else. Each
+  recording is at the right offset and the right point of each fade and duck, however it was trimmed.
 - Nothing that can be heard is left out: whatever is missing from a millisecond is at volume 0% then.
 - The list is in order of start times.
 - The JSON states that list exactly. Moving steadily between a curve's printed levels gives the
   original fade's level at each millisecond, however it was trimmed.
 
-**Checked on every run:** that each definition is taken once, after those that it plays. A library
-works out that order, and the proofs about lengths rely on it.
+**Checked on every run:** that the definitions have been sorted so that each comes once, after those
+that it plays. The proofs about lengths rely on that order.
 
 **Only tested:**
 
 - Reading scripts and times, collecting their definitions, and the command line.
+- That the list is of the show or segment that you asked for, and is headed by its name and length.
 - That a correct script is accepted, and what's said about a wrong one.
 - That flexible segments whose lengths depend on each other are rejected.
 - That assembling passes each edit the parts, times, shape and volume that the script wrote, and that
@@ -235,7 +237,8 @@ works out that order, and the proofs about lengths rely on it.
   ducking splits none, that a low stretch is one curve, and that leaving out what's muted splits,
   joins or reorders no other excerpt or curve.
 - That what's muted is still checked.
-- That what's trimmed away isn't worked through, nor what's muted, unless it's a duck's voice.
+- That what's trimmed away or muted takes little time. REVIEWS.md has the known exceptions, which can
+  take gigabytes: a long flexible segment that's used at many lengths, and a duck's muted voice.
 - The table. Its levels come from the same proved function as the JSON's, and reducing them to
   fractions is proved exact, but writing its rows isn't proved.
 
