@@ -28,3 +28,35 @@ echo 'a long music bed costs no more than if its tracks were a segment of their 
 } | list_within 2 expected
 { echo "segment lit = sequence { $tracks } looped"; links_over_lit; } | list_within 2 out
 cmp expected out
+
+# These beds are muted, so all that they cost is being assembled.
+{ echo 'segment lit = silence'; links_over_lit; } | list_within 2 voices
+
+layers=$(repeat 2000 't fade in 1s fade out 1s volume 50%')
+edits=$(repeat 2000 'from 1ms')
+
+# Puts each kind of long fixed part between BEFORE and AFTER, in a flexible segment.
+expect_cheap_between() {
+  for part in "sequence { $tracks }" "overlay { $layers }" "t $edits"; do
+    echo "a fixed part isn't built for each length of: $1 ${part%% *} … $2"
+    { echo "segment lit = $1 $part $2 volume 0%"; links_over_lit; } | list_within 2 out
+    cmp voices out
+  done
+}
+
+expect_cheap_between '' 'looped from 1s fade in 1s fade out 2s'
+expect_cheap_between 'overlay { silence,' 'looped duck 25% down 1s up 1s }'
+expect_cheap_between 'sequence { v for 1s, crossfade 1s,' 'looped }'
+expect_cheap_between 'sequence {' 'for 2s, crossfade 1s, t looped }'
+expect_cheap_between 'sequence { silence,' 'for 2s }'
+expect_cheap_between 'overlay { sequence {' 'silence } from 100h }'
+
+echo "nor are a flexible sequence's own items, on either side of the flexible one"
+{
+  echo "segment lit = sequence { t looped, crossfade 2s, t } from 200h"; links_over_lit
+} | list_within 2 expected
+{
+  echo "segment lit = sequence { $tracks, crossfade 2s, t looped, crossfade 2s, $tracks } from 200h"
+  links_over_lit
+} | list_within 2 out
+cmp expected out
