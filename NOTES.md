@@ -59,6 +59,8 @@
 - Size and work have no limit. The list is built in memory, at about 600 bytes for an excerpt with one
   curve, so a 1 ms loop takes 1 GB for each hour. Segments that each play the one before twice can
   double the work at each level, even if they list nothing.
+- A flexible segment's fixed parts are built once, however many lengths it's used at. Only its
+  flexible parts and their edits cost time and memory at each length.
 - What's trimmed away or never used isn't worked through. But a duck looks for the nearest voice on
   each side of a trim, as far as its two times added together.
 - What's muted isn't worked through either, except as a duck's voice. There it takes about 16 bytes

@@ -2,26 +2,32 @@
 // come up from the recordings, and go down to loops and silences as the room that they have to
 // fill.
 import ./catalog { Catalog }
-import ./clips { Clip, Crossfade }
-import ./curves { Duck, DuckTime, Fade }
+import ./clips { Clip, Crossfade, Frame, Sequence }
+import ./curves { Direction, Duck, DuckTime, Effect, Fade }
 import ./lengths { Lengths }
 import ./meaning { is_on }
 import ./millis { Millis, max_millis }
 import ./problem { Problem }
-import ./syntax { Expression, Item, Layer, Layers, Time, Trim }
+import ./syntax { Expression, Item, Layer, Layers, Ramp, Time, Trim }
 import ./misfit { Misfit }
 import ./timing { Timing }
 
-// A flexible segment has a clip for each length that it's used at.
+// A flexible segment has a clip for each length that it's used at. Those share its fixed parts,
+// which are kept by where their `looped` or `sequence` is in the script.
 type Assembler {
   catalog: read Catalog,
   lengths: Lengths,
   built: Map<(Text, Millis?), Clip> = Map(),
+  loop_bodies: Map<Size, Clip> = Map(),
+  outlines: Map<Size, Outline> = Map(),
 }
   claim identical(@lengths.catalog, @catalog)
   claim every (name, room), clip in @built {
     (room else @catalog.timing().lengths.get(name)) == clip.length
   }
+
+// The fixed items of a flexible sequence, and the index of the other one.
+data Outline { frame: Frame, flexible_index: Size }
 
 // Returns the clip of this name. All the definitions are checked, even those that it doesn't use.
 pub fn assemble(catalog: Catalog, wanted: Str) -> Clip {
@@ -81,13 +87,17 @@ fn Assembler.build_form(edit self, expression: Expression, room: Millis?) -> Cli
       fail Problem { ..problem, used_at: expression.at }
     }
     :silence => clips.silence(room else fail Misfit.endless)
-    :sequence(items) => @sequence(items, room)
+    :sequence(items) => if room is some(length) {
+      @flexible_sequence(expression.at, items, length)
+    } else {
+      @fixed_sequence(items)
+    }
     :overlay(layers) => @overlay(layers, room)
     :excerpt(inner, trim) => @excerpt(inner, trim, room)
-    :looped(body) => @build(body, none).looped(room else fail Misfit.endless)
+    :looped(body) => @loop_body(expression.at, body).looped(room else fail Misfit.endless)
     :fade(inner, direction, ramp) => {
-      fade = Fade { direction, shape: ramp.shape, length: @lengths.evaluate(ramp.length) }
-      @build(inner, room).shaped(:fade(fade))
+      fade = @fade(direction, ramp)
+      @build(inner, room).shaped(fade)
     }
     :volume(inner, percent) => @build(inner, room).shaped(:volume(percent))
   }
@@ -107,6 +117,18 @@ fn Assembler.named(edit self, name: Str, room: Millis?) -> Clip {
   clip
 }
 
+fn Assembler.loop_body(edit self, at: Size, body: Expression) -> Clip {
+  if @loop_bodies.get(at) is some(earlier) { return earlier }
+
+  clip = @build(body, none)
+  @loop_bodies[at] = clip
+  clip
+}
+
+fn Assembler.fade(edit self, direction: Direction, ramp: Ramp) -> Effect {
+  :fade(Fade { direction, shape: ramp.shape, length: @lengths.evaluate(ramp.length) })
+}
+
 // A flexible source is made just long enough to reach the excerpt's end.
 fn Assembler.excerpt(edit self, inner: Expression, trim: Trim, room: Millis?) -> Clip {
   spec whole = Expression { at: 0, form: :excerpt(inner, trim) }
@@ -122,7 +144,9 @@ fn Assembler.excerpt(edit self, inner: Expression, trim: Trim, room: Millis?) ->
     none
   }
 
-  source = @build(inner, if @catalog.is_flexible(inner) { to } else { none })
+  // Only what's flexible is given room, which saves looking through all of it at each length.
+  is_flexible = room is not none or @catalog.is_flexible(inner)
+  source = @build(inner, if is_flexible { to } else { none })
   source.excerpt(from, to else source.length)
 }
 
@@ -237,7 +261,7 @@ fn Assembler.layers(edit self, layers: Layers, room: Millis?) -> List<Clip> {
     }
   }
 
-  fixed = layers.map(layer => @build_if_fixed(layer.expression))
+  fixed = layers.map(layer => if room is none { @build_if_fixed(layer.expression) } else { none })
   prove every index, layer in layers { is_built_if_fixed(timing, layer.expression, fixed[index]) }
   length = fixed.filter_map(clip => clip?.length).max() else room
   prove if length is some(given) { given == end }
@@ -255,48 +279,91 @@ fn Assembler.layers(edit self, layers: Layers, room: Millis?) -> List<Clip> {
   all
 }
 
-// The one flexible item gets the room that the fixed ones leave, and what crossfades win back.
-fn Assembler.sequence(edit self, items: [Item], room: Millis?) -> Clip {
+// This is given no room, so a flexible item is rejected.
+fn Assembler.fixed_sequence(edit self, items: [Item]) -> Clip {
   spec timing = (old @catalog).timing()
   spec whole = Expression { at: 0, form: :sequence(items) }
-  proved require room is none or timing.is_flexible(whole)
-  claim if succeeds { timing.fits(whole, room, result.length) }
+  claim if succeeds { timing.lasts(whole, result.length) }
 
-  fixed = items.map(item => @build_if_fixed(item.expression))
-  prove every index, item in items { is_built_if_fixed(timing, item.expression, fixed[index]) }
-  if fixed.count(clip => clip is none) > 1 { fail Misfit.several_flexible_items }
-
-  overlap = items.sum(
-    item => i128(if item.crossfade is some(ramp) { @lengths.evaluate(ramp.length) } else { 0 })
-  )
-  prove overlap == items.sum(item => timing.overlap(item))
-  taken = fixed.sum(clip => i128(clip?.length else 0)) - overlap
-  prove taken == fixed.sum(clip => clip?.length else 0) - overlap
-  left: Millis? = if room is some(length) { room_left(length, taken) } else { none }
-
-  var sequence = clips.Sequence()
+  fixed = @fixed_items(items)
+  var sequence = Sequence()
   for index, item in items {
     invariant sequence.end
-      == fixed[..index].sum(clip => clip?.length else 0)
-        + fixed[..index].count(clip => clip is none) * (left else 0)
-        - items[..index].sum(done => timing.overlap(done))
-    invariant if room is none {
-      sequence.end
-          == items[..index].sum(done => timing.length(done.expression) - timing.overlap(done))
-        and every done in items[..index] { timing.decides_item(done) }
-    }
+      == items[..index].sum(done => timing.length(done.expression) - timing.overlap(done))
+    invariant every done in items[..index] { timing.decides_item(done) }
 
-    clip = fixed[index] else @build(item.expression, left)
-    if item.crossfade is some(ramp) {
-      crossfade = Crossfade { length: @lengths.evaluate(ramp.length), shape: ramp.shape }
-      sequence.crossfade_to(clip, crossfade) catch misfit { fail misfit.problem(ramp.length.at) }
-    } else {
-      sequence.push(clip)
-    }
+    clip = fixed[index] else @build(item.expression, none)
+    @add_item(edit sequence, item, clip)
   }
 
-  prove if room is not none { fixed.count(clip => clip is none) == 1 }
   sequence.finish()
+}
+
+// The one flexible item gets the room that the fixed ones leave, and what crossfades win back.
+fn Assembler.flexible_sequence(edit self, at: Size, items: [Item], room: Millis) -> Clip {
+  claim if succeeds { result.length == room }
+
+  Outline { frame, flexible_index } = @outline(at, items)
+  left = Millis.of(room - frame.taken()) else fail Misfit.overrun(frame.taken(), room)
+  var clip = @build(items[flexible_index].expression, left)
+  for (direction, ramp) in crossfades_of(items, flexible_index) {
+    fade = @fade(direction, ramp)
+    clip = clip.shaped(fade) catch misfit { fail misfit.problem(ramp.length.at) }
+  }
+
+  frame.filled(clip)
+}
+
+// Lays out a flexible sequence, with the shortest silence that will do in place of its flexible
+// item.
+fn Assembler.outline(edit self, at: Size, items: [Item]) -> Outline {
+  if @outlines.get(at) is some(earlier) { return earlier }
+
+  fixed = @fixed_items(items)
+  flexible_index = fixed.find_where(clip => clip is none) else panic("the sequence is flexible")
+  var gap: Millis = 0
+  for (_, ramp) in crossfades_of(items, flexible_index) {
+    gap = max(gap, @lengths.evaluate(ramp.length))
+  }
+
+  var sequence = Sequence()
+  for index, item in items {
+    @add_item(edit sequence, item, fixed[index] else clips.silence(gap))
+  }
+
+  outline = Outline { frame: sequence.frame_around(flexible_index), flexible_index }
+  @outlines[at] = outline
+  outline
+}
+
+// An item fades in by its own crossfade, and out by the next item's.
+fn crossfades_of(items: [Item], index: Size) -> List<(Direction, read Ramp)> {
+  var sides = List<(Direction, read Ramp)>()
+  if items[index].crossfade is some(ramp) { sides.push((:rising, ramp)) }
+  if items.get(index + 1)?.crossfade is some(ramp) { sides.push((:falling, ramp)) }
+  sides
+}
+
+fn Assembler.fixed_items(edit self, items: [Item]) -> List<Clip?> {
+  spec timing = (old @catalog).timing()
+  claim if succeeds {
+    result.size == items.size
+      and every index, item in items { is_built_if_fixed(timing, item.expression, result[index]) }
+  }
+
+  fixed = items.map(item => @build_if_fixed(item.expression))
+  if fixed.count(clip => clip is none) > 1 { fail Misfit.several_flexible_items }
+  fixed
+}
+
+fn Assembler.add_item(edit self, edit sequence: Sequence, item: Item, take clip: Clip) {
+  claim if succeeds {
+    sequence.end == old sequence.end + old clip.length - @catalog.timing().overlap(item)
+  }
+
+  ramp = item.crossfade else return sequence.push(clip)
+  crossfade = Crossfade { length: @lengths.evaluate(ramp.length), shape: ramp.shape }
+  sequence.crossfade_to(clip, crossfade) catch misfit { fail misfit.problem(ramp.length.at) }
 }
 
 fn Assembler.build_if_fixed(edit self, expression: Expression) -> Clip? {
@@ -311,12 +378,4 @@ spec fn is_built_if_fixed(timing: Timing, expression: Expression, built: Clip?) 
   } else {
     timing.is_flexible(expression)
   }
-}
-
-fn room_left(room: Millis, taken: i128) -> Millis {
-  if taken > room {
-    fail Misfit.overrun(Millis.of(taken) else fail Misfit.too_long, room)
-  }
-
-  Millis.of(i128(room) - taken) else fail Misfit.too_long
 }

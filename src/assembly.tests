@@ -149,10 +149,14 @@ test "a length past the longest time is rejected, wherever it's reached" {
     "sequence \{ {all}, voix }",
     "sequence \{ {all}, crossfade 99ms, voix }",
     "sequence \{ {all}, voix, silence } for 1s",
-    "sequence \{ silence, crossfade 101ms, voix } for 9007199254740991ms",
     "overlay \{ {all}, silence from 1ms }",
   )
   expect compiled("show main = {body}").ends_with("too long to count in exact milliseconds")
+}
+
+test "a crossfade that's too long for its fixed neighbor is reported, even at the longest time" {
+  expect compiled(`show main = sequence { silence, crossfade 101ms, voix } for 9007199254740991ms`)
+    == ":1:43: can't fade for 0:00.101 in something that lasts 0:00.100"
 }
 
 test "segments whose lengths depend on each other are rejected, even if they aren't played" {

@@ -236,6 +236,32 @@ pub fn Sequence.finish(take self) -> Clip {
   mix(@parts)
 }
 
+// A sequence with a gap in place of one item. Filling the gap takes the same time and memory
+// however many other items there are.
+pub type Frame { before: Clip, gap: Part, after: Clip, end: Millis }
+
+// Takes out the item at this index. Its neighbors keep their own sides of any crossfades.
+pub fn Sequence.frame_around(self, index: Size) -> Frame {
+  require index < @parts.size
+
+  Frame {
+    before: mix(@parts[..index]),
+    gap: @parts[index],
+    after: mix(@parts[index + 1..]),
+    end: @end,
+  }
+}
+
+// How much longer the sequence is than what's in its gap.
+pub fn Frame.taken(self) -> Millis { @end - @gap.clip.length }
+
+pub fn Frame.filled(self, take clip: Clip) -> Clip {
+  require clip.length >= @gap.clip.length
+
+  delay = clip.length - @gap.clip.length
+  mix([Part { at: 0, clip: @before }, Part { at: @gap.at, clip }, Part { at: delay, clip: @after }])
+}
+
 fn mix(take parts: List<Part>) -> Clip {
   var length: Millis = 0
   for part in parts { length = max(length, end_of(part.at, part.clip.length)) }
