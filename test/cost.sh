@@ -60,3 +60,25 @@ echo "nor are a flexible sequence's own items, on either side of the flexible on
   links_over_lit
 } | list_within 2 out
 cmp expected out
+
+ducked='t looped duck 25% down 1s up 2s'
+link='silence for 4640ms, v for 4s'
+
+# Defines `all` as COUNT links over a ducked loop, written out or as one loop.
+all_written_out() { echo "segment all = overlay { sequence { $(repeat "$1" "$link") } $ducked }"; }
+all_looped() { echo "segment all = overlay { sequence { $link } looped for $(($1 * 8640))ms $ducked }"; }
+
+first_8s_of_each_link() {
+  echo 'show s = sequence {'; seq 0 8640 604791360 | sed 's/.*/all from &ms for 8s/'; echo '}'
+}
+
+echo "each of a week's links is shortened"
+{ all_looped 70000; first_8s_of_each_link; } | list_within 10 expected
+{ all_written_out 70000; first_8s_of_each_link; } | list_within 10 out
+cmp expected out
+
+echo 'one second of a day is looped for a day'
+show='show s = all from 8640ms for 1s looped for 24h'
+{ all_looped 10000; echo "$show"; } | list_within 3 expected
+{ all_written_out 10000; echo "$show"; } | list_within 3 out
+cmp expected out
