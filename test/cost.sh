@@ -82,3 +82,23 @@ show='show s = all from 8640ms for 1s looped for 24h'
 { all_looped 10000; echo "$show"; } | list_within 3 expected
 { all_written_out 10000; echo "$show"; } | list_within 3 out
 cmp expected out
+
+# Loops a glimpse of the start, the middle and the end of SEGMENT, which plays `long`. That has to
+# give the same list, about as quickly, whether `long` has 10,000 seconds or 100,000.
+expect_quick_glimpses() {
+  for from in 0s '5000s + 750ms' 'length(long) - 5000s + 750ms' 'length(long) - 1ms'; do
+    echo "100,000 glimpses from $from of: $1"
+    for seconds in 10000 100000; do
+      {
+        echo "segment long = sequence { $(repeat $seconds 'word pause') word }"
+        echo 'segment word = v for 500ms segment pause = silence for 500ms'
+        echo "show s = $1 from $from for 1ms looped for 100s"
+      } | list_within 5 "list$seconds"
+    done
+    cmp list10000 list100000
+  done
+}
+
+expect_quick_glimpses 'long'
+expect_quick_glimpses 'overlay { long, t for 1s looped duck 25% down 1h up 1h }'
+expect_quick_glimpses 'overlay { long volume 0%, long duck 25% down 100ms up 400ms }'
