@@ -16,7 +16,8 @@ pub type Clip { pub readonly length: Millis, pub readonly content: Content }
     :shaped(inner, effect) => @length == inner.length
       and if effect is :fade(fade) { fade.length <= @length }
     :ducked(layer, _, _) => @length == layer.length
-    :mix(parts) => every part in parts.value { part.at + part.clip.length <= @length }
+    :mix(parts, is_ordered) => (every part in parts.value { part.at + part.clip.length <= @length })
+      and if is_ordered { are_in_order(parts.value) }
   }
 
 pub type Content =
@@ -25,9 +26,36 @@ pub type Content =
   | looped(Frozen<Clip>)
   | shaped(Frozen<Clip>, Effect)
   | ducked(Frozen<Clip>, Duck, voice: Frozen<Clip>)  // The voice isn't played here.
-  | mix(Frozen<List<Part>>)  // A sequence, an overlay or, with no parts, a silence.
+  // A sequence, an overlay or, with no parts, a silence.
+  | mix(Frozen<List<Part>>, is_ordered: Bool)
 
 pub data Part { at: Millis, clip: Clip }
+
+// Whether each part starts and ends no earlier than those before it, as a sequence's items do.
+pub spec fn are_in_order(parts: [Part]) -> Bool {
+  every later in 0..parts.size {
+    every earlier in 0..later {
+      parts[earlier].at <= parts[later].at and parts[earlier].end() <= parts[later].end()
+    }
+  }
+}
+
+pub fn Part.end(self) -> Int { @at + @clip.length }
+
+// Returns the range of a mix's parts that may play between two offsets, so that a short cut of a
+// long sequence doesn't look at the rest.
+pub fn parts_between(parts: [Part], is_ordered: Bool, from: Int, to: Int) -> (Size, Size) {
+  proved require if is_ordered { are_in_order(parts) }
+  claim result.0 <= result.1 <= parts.size
+  claim every index, part in parts {
+    result.0 <= index < result.1 or part.end() <= from or to <= part.at
+  }
+
+  if not is_ordered { return (0, parts.size) }
+
+  high = parts.partition_point(part => part.at < to)
+  (parts[..high].partition_point(part => part.end() <= from), high)
+}
 
 pub fn whole(take recording: Recording) -> Clip {
   claim result.length == old recording.duration
@@ -42,7 +70,7 @@ pub fn silence(length: Millis) -> Clip {
   claim result.length == length
   claim every at: Int { heard(result, at, []).is_empty() }
 
-  Clip { length, content: :mix(Frozen.of(List<Part>())) }
+  Clip { length, content: :mix(Frozen.of(List<Part>()), true) }
 }
 
 pub fn Clip.excerpt(take self, from: Millis, to: Millis) -> Clip {
@@ -263,9 +291,15 @@ pub fn Frame.filled(self, take clip: Clip) -> Clip {
 }
 
 fn mix(take parts: List<Part>) -> Clip {
-  var length: Millis = 0
-  for part in parts { length = max(length, end_of(part.at, part.clip.length)) }
-  Clip { length, content: :mix(Frozen.of(parts)) }
+  var length: Millis = 0, start: Millis = 0, is_ordered = true
+  for part in parts {
+    end = end_of(part.at, part.clip.length)
+    is_ordered = is_ordered and start <= part.at and length <= end
+    start = part.at
+    length = max(length, end)
+  }
+
+  Clip { length, content: :mix(Frozen.of(parts), is_ordered) }
 }
 
 pub fn end_of(start: Millis, length: Millis) -> Millis {

@@ -21,7 +21,7 @@ pub spec fn heard(clip: Clip, offset: Int, gains: [Gain]) -> [Sound] {
       heard(inner.value, offset, gains + gain_of(effect, offset, clip.length))
     :ducked(layer, duck, voice) =>
       heard(layer.value, offset, gains + duck_gain(duck, voice.value, offset))
-    :mix(parts) => heard_in_mix(parts.value, offset, gains)
+    :mix(parts, _) => heard_in_mix(parts.value, offset, gains)
   }
 }
 
@@ -43,7 +43,7 @@ pub spec fn unmuted(clip: Clip, offset: Int, gains: [Gain]) -> [Sound] {
       unmuted(inner.value, offset, gains + gain_of(effect, offset, clip.length))
     :ducked(layer, duck, voice) =>
       unmuted(layer.value, offset, gains + duck_gain(duck, voice.value, offset))
-    :mix(parts) => unmuted_in_mix(parts.value, offset, gains)
+    :mix(parts, _) => unmuted_in_mix(parts.value, offset, gains)
   }
 }
 
@@ -78,7 +78,7 @@ pub spec fn is_on(clip: Clip, offset: Int) -> Bool {
     :excerpt(source, from) => is_on(source.value, from + offset)
     :looped(body) => is_on(body.value, offset % body.length)
     :shaped(inner, _) | :ducked(inner, _, _) => is_on(inner.value, offset)
-    :mix(parts) => any part in parts.value { is_on(part.clip, offset - part.at) }
+    :mix(parts, _) => any part in parts.value { is_on(part.clip, offset - part.at) }
   }
 }
 
@@ -153,7 +153,7 @@ pub proof fn on_means_heard(clip: Clip, offset: Int, gains: [Gain]) {
       on_means_heard(inner.value, offset, gains + gain_of(effect, offset, clip.length))
     :ducked(layer, duck, voice) =>
       on_means_heard(layer.value, offset, gains + duck_gain(duck, voice.value, offset))
-    :mix(parts) => on_means_heard_in_mix(parts.value, offset, gains)
+    :mix(parts, _) => on_means_heard_in_mix(parts.value, offset, gains)
   }
 }
 
@@ -201,7 +201,7 @@ pub proof fn outer_gains_only_multiply(clip: Clip, offset: Int, outer: [Gain], g
       outer,
       gains + duck_gain(duck, voice.value, offset),
     )
-    :mix(parts) => outer_gains_reach_each_part(parts.value, offset, outer, gains)
+    :mix(parts, _) => outer_gains_reach_each_part(parts.value, offset, outer, gains)
   }
 }
 
@@ -232,7 +232,7 @@ pub proof fn gains_mute_nothing(clip: Clip, offset: Int, a: [Gain], b: [Gain]) {
       gain = duck_gain(duck, voice.value, offset)
       gains_mute_nothing(layer.value, offset, a + gain, b + gain)
     }
-    :mix(parts) => gains_mute_no_part(parts.value, offset, a, b)
+    :mix(parts, _) => gains_mute_no_part(parts.value, offset, a, b)
   }
 }
 
@@ -278,7 +278,7 @@ pub proof fn muting_loses_nothing_audible(clip: Clip, offset: Int, gains: [Gain]
       gain = duck_gain(duck, voice.value, offset)
       muting_loses_nothing_audible(layer.value, offset, gains + gain, sound)
     }
-    :mix(parts) => muting_loses_no_audible_part(parts.value, offset, gains, sound)
+    :mix(parts, _) => muting_loses_no_audible_part(parts.value, offset, gains, sound)
   }
 }
 

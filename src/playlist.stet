@@ -1,5 +1,5 @@
 // Flattens a clip, by pushing each of its trims and fades down to the recordings.
-import ./clips { Clip, Recording }
+import ./clips { Clip, Part, Recording }
 import ./curves { Curve }
 import ./ducking
 import ./envelope { Envelope, gains_at }
@@ -110,20 +110,39 @@ fn add_entries(edit entries: List<Entry>, clip: Clip, window: Window, outer: [En
       all.push(ducking.envelope_of(duck, voice.value, window))
       add_entries(edit entries, layer.value, window, all)
     }
-    :mix(parts) => for index, part in parts.value {
-      invariant every time: Int {
-        played(entries, time)
-          == played(old entries, time)
-            + if window.is_on_air(time) {
-              unmuted_in_mix(parts.value[..index], window.offset_at(time), gains_under(outer, time))
-            } else {
-              []
-            }
-      }
+    :mix(parts, is_ordered) => {
+      (low, high) = clips.parts_between(parts.value, is_ordered, window.offset, window.end_offset())
+      add_parts(edit entries, parts.value[low..high], window, outer)
+    }
+  }
+}
 
-      if window.onto_part(part.at, part.clip.length) is some(visible) {
-        add_entries(edit entries, part.clip, visible, outer)
-      }
+// Adds what the window shows of these parts of a mix.
+fn add_parts(edit entries: List<Entry>, parts: [Part], window: Window, outer: [Envelope]) {
+  claim entries.size > (old entries).size or identical(entries, old entries)
+  claim every time: Int {
+    played(entries, time)
+      == played(old entries, time)
+        + if window.is_on_air(time) {
+          unmuted_in_mix(parts, window.offset_at(time), gains_under(outer, time))
+        } else {
+          []
+        }
+  }
+
+  for index, part in parts {
+    invariant every time: Int {
+      played(entries, time)
+        == played(old entries, time)
+          + if window.is_on_air(time) {
+            unmuted_in_mix(parts[..index], window.offset_at(time), gains_under(outer, time))
+          } else {
+            []
+          }
+    }
+
+    if window.onto_part(part.at, part.clip.length) is some(visible) {
+      add_entries(edit entries, part.clip, visible, outer)
     }
   }
 }

@@ -66,9 +66,12 @@ fn add_spans(edit found: List<Span>, clip: Clip, window: Window) {
     :excerpt(source, from) => add_spans(edit found, source.value, window.onto_source(from))
     :looped(body) => add_repeated_spans(edit found, body.value, window)
     :shaped(inner, _) | :ducked(inner, _, _) => add_spans(edit found, inner.value, window)
-    :mix(parts) => for part in parts.value {
-      if window.onto_part(part.at, part.clip.length) is some(visible) {
-        add_spans(edit found, part.clip, visible)
+    :mix(parts, is_ordered) => {
+      (low, high) = clips.parts_between(parts.value, is_ordered, window.offset, window.end_offset())
+      for part in parts.value[low..high] {
+        if window.onto_part(part.at, part.clip.length) is some(visible) {
+          add_spans(edit found, part.clip, visible)
+        }
       }
     }
   }
@@ -127,9 +130,11 @@ fn first_on(clip: Clip, from: Int, to: Int) -> Int? {
       (try first_on(source.value, start + skipped, end + skipped)) - skipped
     :looped(body) => first_on_in_loop(body.value, start, end)
     :shaped(inner, _) | :ducked(inner, _, _) => first_on(inner.value, start, end)
-    :mix(parts) => {
+    :mix(parts, is_ordered) => {
+      (low, high) = clips.parts_between(parts.value, is_ordered, start, end)
       var first: Int? = none
-      for part in parts.value {
+      for part in parts.value[low..high] {
+        if is_ordered and part.at >= (first else end) { break }
         if first_on(part.clip, start - part.at, (first else end) - part.at) is some(at) {
           first = part.at + at
         }
@@ -169,10 +174,12 @@ fn last_on(clip: Clip, from: Int, to: Int) -> Int? {
       (try last_on(source.value, start + skipped, end + skipped)) - skipped
     :looped(body) => last_on_in_loop(body.value, start, end)
     :shaped(inner, _) | :ducked(inner, _, _) => last_on(inner.value, start, end)
-    :mix(parts) => {
+    :mix(parts, is_ordered) => {
+      (low, high) = clips.parts_between(parts.value, is_ordered, start, end)
       var last: Int? = none
-      for part in reverse parts.value {
+      for part in reverse parts.value[low..high] {
         after = if last is some(at) { at + 1 } else { start }
+        if is_ordered and part.end() <= after { break }
         if last_on(part.clip, after - part.at, end - part.at) is some(at) { last = part.at + at }
       }
 
