@@ -67,3 +67,26 @@ test "short cuts of a ducked show keep its ramps and its overlapping crossfades"
     """
   expect table_of(script) == list
 }
+
+test "a muted loop keeps its pauses, and what's only ducked to 0% stays" {
+  script = """
+    show s = overlay \{
+      sequence \{ j for 1ms looped for 6s, silence for 3s } looped for 15s volume 0%
+      j looped duck 0% down 1s up 1s
+    }
+    """
+  list = """
+    s lasts 0:15.000
+       START       END    OFFSET  SOURCE
+    0:00.000  0:06.000  0:00.000  j.wav
+    0:00.000  0:06.000              × volume 0%
+    0:06.000  0:12.000  0:00.000  j.wav
+    0:06.000  0:07.000              × linear fade from 0 to 1
+    0:08.000  0:09.000              × linear fade from 1 to 0
+    0:09.000  0:12.000              × volume 0%
+    0:12.000  0:15.000  0:00.000  j.wav
+    0:12.000  0:15.000              × volume 0%
+
+    """
+  expect table_of(script) == list
+}

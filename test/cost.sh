@@ -102,3 +102,9 @@ expect_quick_glimpses() {
 expect_quick_glimpses 'long'
 expect_quick_glimpses 'overlay { long, t for 1s looped duck 25% down 1h up 1h }'
 expect_quick_glimpses 'overlay { long volume 0%, long duck 25% down 100ms up 400ms }'
+
+echo 'a muted stand-in loops a millisecond for 1,000 hours'
+under='volume 0%, m duck 25% down 1s up 1s'
+echo "show s = overlay { m $under }" | list_within 1 expected
+echo "show s = overlay { v for 1ms looped for 1000h $under }" | list_within 1 out
+cmp expected out
