@@ -74,3 +74,20 @@ test "the voice is on just when its playout list has an excerpt, once unmuted" (
     expect times == expected and found.map(one => one.start).is_sorted()
   }
 }
+
+// What's looped may be cut from something with pauses, or have layers that fill each other's.
+test "a muted loop without pauses has no more spans for more repeats" (seed: u64) {
+  var rng = random.new(seed), same_rng = random.new(seed)
+  for _ in 0..20 {
+    voice = any_clip(edit rng, 4, 0)
+    entries = playlist.flatten(any_clip(edit same_rng, 4, 100))
+    from = entries.first()?.window.start else continue
+    var to = from
+    while entries.any(entry => entry.window.start <= to < entry.window.end()) { to += 1 }
+
+    endless = voice.excerpt(from, to).looped(max_millis)
+    few = spans(endless, span(1, 3 * (to - from)), 0)
+    many = spans(endless, span(1, 100 * (to - from)), 0)
+    expect many.size <= few.size
+  }
+}

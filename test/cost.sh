@@ -108,3 +108,11 @@ under='volume 0%, m duck 25% down 1s up 1s'
 echo "show s = overlay { m $under }" | list_within 1 expected
 echo "show s = overlay { v for 1ms looped for 1000h $under }" | list_within 1 out
 cmp expected out
+
+echo 'and so do 33 loops inside each other, each of which starts partway through the last'
+{
+  echo 'show s = overlay { v for 2ms'
+  for power in $(seq 2 34); do echo "looped from 1ms for $((1 << power))ms"; done
+  echo "for 1000h $under }"
+} | list_within 1 out
+cmp expected out
