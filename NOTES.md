@@ -64,5 +64,4 @@
 - What's trimmed away or never used isn't worked through. But a duck looks for the nearest voice on
   each side of a trim, as far as its two times added together, and a cut of an overlay may look at
   each of its layers.
-- What's muted isn't worked through either, except as a duck's voice. There it takes about 16 bytes
-  for each excerpt, so a muted 1 ms loop takes 60 MB for each hour.
+- What's muted isn't worked through either, except as a duck's voice. README.md says what that costs.

@@ -170,6 +170,9 @@ the table and the JSON with all of its curves, and no other volume brings it bac
 - What's muted keeps its time, so nothing moves up, and a neighbor keeps its own side of a crossfade.
   If nothing is left, the list is that of a silence of the same length.
 - It's still voice, so music ducks under a muted stand-in. It's still checked for mistakes too.
+- As a voice, a muted loop without pauses costs no more for more repeats. One with pauses, however
+  short, takes about 16 bytes for each excerpt of each repeat. So 1 ms of voice and 1 ms of silence
+  take 30 MB for each hour, and 1,000 hours of them can use up the memory.
 - An excerpt that's only quiet stays, even at 1% of 1%. So does one that fades from or to silence.
 - A duck never changes which excerpts are listed, so one stays even if a `duck 0%` holds it at 0% from
   its start to its end.

@@ -90,3 +90,23 @@ test "a muted loop keeps its pauses, and what's only ducked to 0% stays" {
     """
   expect table_of(script) == list
 }
+
+test "the music makes room for a muted stand-in of 1,000 hours" {
+  script = """
+    recording m = "m.wav" 1001h
+    show s = overlay \{
+      sequence \{ silence for 3s, j for 1ms looped for 1000h volume 0% }
+      m duck 25% down 1s up 1s
+    }
+    """
+  list = """
+    s lasts 1001:00:00.000
+             START             END    OFFSET  SOURCE
+          0:00.000  1001:00:00.000  0:00.000  m.wav
+          0:02.000        0:03.000              × linear fade from 1 to 1/4
+          0:03.000  1000:00:03.000              × volume 25%
+    1000:00:03.000  1000:00:04.000              × linear fade from 1/4 to 1
+
+    """
+  expect table_of(script) == list
+}

@@ -50,11 +50,9 @@ pub fn spans(voice: Clip, view: Span, reach: Millis) -> List<Span> {
   found
 }
 
-// Adds a span for each excerpt that the window shows of the clip.
+// Adds spans that cover each excerpt that the window shows of the clip.
 fn add_spans(edit found: List<Span>, clip: Clip, window: Window) {
   proved require window.offset + window.length <= clip.length
-  claim found.size > (old found).size
-    or (identical(found, old found) and is_off(clip, window.offset, window.end_offset()))
   claim every time: Int {
     covers(found, time)
       == (covers(old found, time)
@@ -79,40 +77,62 @@ fn add_spans(edit found: List<Span>, clip: Clip, window: Window) {
 
 fn add_repeated_spans(edit found: List<Span>, body: Clip, window: Window) {
   proved require body.length > 0
-  claim found.size > (old found).size
-    or (identical(found, old found) and every offset in window.offset..window.end_offset() {
-      not is_on(body, offset % body.length)
-    })
-
   claim every time: Int {
     covers(found, time)
       == (covers(old found, time)
         or (window.is_on_air(time) and is_on(body, window.offset_at(time) % body.length)))
   }
 
-  for repeat in window.offset / body.length..window.end_offset().ceil_div(body.length) {
-    invariant found.size > (old found).size
-      or (identical(found, old found)
-        and every offset in window.offset..min(window.end_offset(), repeat * body.length) {
-          not is_on(body, offset % body.length)
-        })
+  // If one whole repeat is all silence or all voice, so are the rest, and there may be billions.
+  sample = window.offset.ceil_div(body.length)
+  is_sampled = window.length > body.length and (sample + 1) * body.length <= window.end_offset()
+  if is_sampled {
+    whole = Window {
+      start: window.start + sample * body.length - window.offset,
+      offset: 0,
+      length: body.length,
+    }
 
+    count = found.size
+    add_spans(edit found, body, whole)
+    if found.size == count { return }
+
+    found[count..].sort_by_int(span => span.start)
+    if first_pause(found[count..], whole.start) >= whole.end() {
+      found.truncate(count)
+      found.push(Span { start: window.start, end: window.end() })
+      return
+    }
+  }
+
+  for repeat in window.offset / body.length..window.end_offset().ceil_div(body.length) {
     invariant every time: Int {
       covers(found, time)
         == (covers(old found, time)
           or (window.is_on_air(time)
-            and window.offset_at(time) < repeat * body.length
+            and (window.offset_at(time) < repeat * body.length
+              or (is_sampled and 0 <= window.offset_at(time) - sample * body.length < body.length))
             and is_on(body, window.offset_at(time) % body.length)))
     }
 
+    if is_sampled and repeat == sample { continue }
     if window.onto_part(repeat * body.length, body.length) is some(visible) {
-      count = found.size
       add_spans(edit found, body, visible)
-
-      // If a whole repeat is silent, so are the rest, and there may be billions of them.
-      if visible.length == body.length and found.size == count { return }
     }
   }
+}
+
+// Returns the first time from `from` on that isn't covered, given spans in order of their starts.
+fn first_pause(sorted: [Span], from: Millis) -> Millis {
+  claim every time in from..result { covers(sorted, time) }
+
+  var end = from
+  for span in sorted {
+    if span.start > end { break }
+    end = max(end, span.end)
+  }
+
+  end
 }
 
 // Returns the first offset in `from..to` at which the clip is on. The range may overhang the clip.

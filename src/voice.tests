@@ -30,6 +30,13 @@ test "a loop isn't worked through outside the view, nor anywhere if it's silent"
   expect spans(clips.silence(1).looped(max_millis), span(middle / 2, middle), middle).is_empty()
 }
 
+test "a loop keeps its pauses, even if the longest time cuts its last repeat short" {
+  voice = sequence([clips.silence(5), tape(5)]).looped(max_millis)
+  end = max_millis - 1
+  expect spans(voice, span(end - 22, max_millis), 0)
+    == [span(end - 22, end - 20), span(end - 15, end - 10), span(end - 5, end)]
+}
+
 fn any_clip(edit rng: random.Rng, depth: Int, volume: Percent) -> Clip {
   if depth == 0 {
     return if rng.chance(0.4) { tape(rng.below(4)) } else { clips.silence(rng.below(6)) }
