@@ -44,14 +44,16 @@ pub fn Part.end(self) -> Int { @at + @clip.length }
 
 // Returns the range of a mix's parts that may play between two offsets, so that a short cut of a
 // long sequence doesn't look at the rest.
-pub fn parts_between(parts: [Part], is_ordered: Bool, from: Int, to: Int) -> (Size, Size) {
+pub inline fn parts_between(parts: [Part], is_ordered: Bool, from: Int, to: Int) -> (Size, Size) {
   proved require if is_ordered { are_in_order(parts) }
   claim result.0 <= result.1 <= parts.size
   claim every index, part in parts {
     result.0 <= index < result.1 or part.end() <= from or to <= part.at
   }
 
-  if not is_ordered { return (0, parts.size) }
+  // Most mixes are played whole, and a search would only slow those down.
+  is_cut = not parts.is_empty() and (parts[0].end() <= from or to <= parts[parts.size - 1].at)
+  if not (is_ordered and is_cut) { return (0, parts.size) }
 
   high = parts.partition_point(part => part.at < to)
   (parts[..high].partition_point(part => part.end() <= from), high)
@@ -84,6 +86,7 @@ pub fn Clip.excerpt(take self, from: Millis, to: Millis) -> Clip {
 
   if max(from, to) > @length { fail Misfit.past_the_end(max(from, to), @length) }
   if from > to { fail Misfit.backward(from, to) }
+  if to - from == @length { return self }  // This saves a level for each `for` on what's flexible.
   Clip { length: to - from, content: :excerpt(Frozen.of(self), from) }
 }
 

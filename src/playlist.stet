@@ -118,7 +118,7 @@ fn add_entries(edit entries: List<Entry>, clip: Clip, window: Window, outer: [En
 }
 
 // Adds what the window shows of these parts of a mix.
-fn add_parts(edit entries: List<Entry>, parts: [Part], window: Window, outer: [Envelope]) {
+inline fn add_parts(edit entries: List<Entry>, parts: [Part], window: Window, outer: [Envelope]) {
   claim entries.size > (old entries).size or identical(entries, old entries)
   claim every time: Int {
     played(entries, time)
