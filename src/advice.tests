@@ -1,0 +1,43 @@
+// What a rejection tells the producer to do has to work.
+import ./compiler
+import ./problem { Problem }
+
+const recordings = `recording v = "v.wav" 20s recording t = "t.wav" 15s recording j = "j.wav" 6s`
+
+fn verdict(script: Str) -> Text {
+  text = "{script}\n{recordings}"
+  _ = compiler.compile(text) catch Problem(problem) { return problem.report("", text) }
+  "accepted"
+}
+
+test "the length that a sequence needs counts its flexible item's crossfades, fades and parts" {
+  (sequence, needed) = each(
+    (`sequence { v, crossfade 5s, j looped, crossfade 5s, j }`, "0:21.000"),
+    (`sequence { v, crossfade 2s, sequence { j, lit }, j }`, "0:33.000"),
+  )
+  script = "show s = {sequence} for TIME segment lit = t looped fade out 4s from 1s"
+  expect verdict(script.replace("TIME", "10s"))
+    == ":1:10: this sequence has to fit in 0:10.000, but needs at least {needed}"
+  expect verdict(script.replace("TIME", needed)) == "accepted"
+  expect verdict(script.replace("TIME", "{needed} - 1ms")).contains("can't fade for")
+}
+
+test "a sequence that fits at no length is told what prevents it" {
+  (item, mistake) = each(
+    ("t for 0s looped", ":1:33: can't loop something that lasts no time"),
+    (
+      "t looped, crossfade 7s, j",
+      ":1:44: can't fade for 0:07.000 in something that lasts 0:06.000",
+    ),
+    ("j to 7s looped", ":1:26: can't cut at 0:07.000 in something that lasts 0:06.000"),
+    (
+      "silence fade in 9007199254740991ms",
+      ":1:10: this is too long to count in exact milliseconds",
+    ),
+    (
+      "silence from 9007199254740991ms fade in 1ms",
+      ":1:32: this is too long to count in exact milliseconds",
+    ),
+  )
+  expect verdict("show s = sequence \{ v, {item} } for 10s") == mistake
+}
