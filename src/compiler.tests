@@ -2,7 +2,7 @@
 import random
 import ./curves { Curve }
 import ./json_list
-import ./millis { max_millis }
+import ./millis { clock, max_millis }
 import ./model/author { Author, duck_percents }
 import ./model/cue_sheet { CueSheet }
 import ./model/scripts { Layer, Script }
@@ -130,6 +130,26 @@ test "muting takes out the muted excerpts, and changes nothing else" (seed: u64)
     var quiet = compile(text.replace("volume 0%", "volume 1%"), "s{index}")
     quiet.entries.retain(entry => not entry.curves.any(curve => curve.effect is :volume(1)))
     expect (text, json_list.render(muted)) == (text, json_list.render(quiet))
+  }
+}
+
+test "a sequence fits the length that it's said to need, and no shorter one" (seed: u64) {
+  var writer = Author { rng: random.new(seed), segment_count: 3 }
+  for _ in 0..10 {
+    sequence = writer.flexible_sequence(writer.rng.below(4))
+    script = Script { segments: [:recording(9), :recording(4), :recording(7), sequence] }
+    least = Studio { watch: Stopwatch(script) }.least_room(sequence)
+    for room in 0..=(least else 5) + 1 {
+      used = Script { segments: script.segments + [:first(:named(3), :just(:millis(room)))] }
+      _ = compare(used, 4, 1)
+
+      // A sequence further in has its own figure, and is reported at another column.
+      text = used.text(1)
+      report = compile(text, "s4").name catch Problem(problem) { problem.report("", text) }
+      if report.starts_with(":4:14: this sequence has to fit") {
+        expect least is some(needed) and report.contains("needs at least {clock(needed)}")
+      }
+    }
   }
 }
 

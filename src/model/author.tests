@@ -32,6 +32,34 @@ pub fn Author.part(edit self, depth: Int) -> Edit {
   }
 }
 
+// A sequence whose one flexible item may need some room of its own.
+pub fn Author.flexible_sequence(edit self, depth: Int) -> Edit {
+  count = 1 + @rng.below(4)
+  flexible_index = @rng.below(count)
+  :sequence(List.filled_by(count, index => Item {
+    crossfade: if index > 0 and @rng.chance(0.5) { @ramp(4) } else { none },
+    part: if index == flexible_index { @flexible(depth) } else { :named(@segment()) },
+  }))
+}
+
+fn Author.flexible(edit self, depth: Int) -> Edit {
+  if depth == 0 {
+    return if @rng.chance(0.3) { :silence } else { :looped(@inner(2)) }
+  }
+
+  match @rng.below(7) {
+    0 => :skip(@flexible(depth - 1), @time(6))
+    1 => :fade_in(@flexible(depth - 1), @ramp(9))
+    2 => :fade_out(@flexible(depth - 1), @ramp(9))
+    3 => :volume(@flexible(depth - 1), 25 * @rng.below(6))
+    4 => :overlay(List.filled_by(2, _ => Layer {
+      part: @flexible(depth - 1),
+      duck: if @rng.chance(0.2) { @duck() } else { none },
+    }))
+    else => @flexible_sequence(depth - 1)
+  }
+}
+
 // A voice seldom has pauses by chance, so this puts them in, and often trims through the result.
 fn Author.speech_over_music(edit self, depth: Int) -> Edit {
   var items = List<Item>()

@@ -33,6 +33,15 @@ pub fn Studio.accepts_all(self) -> Bool {
   }
 }
 
+// Tries every length for a flexible part, and returns the first that it can be spliced at.
+pub fn Studio.least_room(self, part: Edit) -> Int? {
+  for room in 0..=@enough_room(part) {
+    if @splice(part, room) is not none { return room }
+  }
+
+  none
+}
+
 // Adds up all that has to fit in a part, so that more room wouldn't help.
 fn Studio.enough_room(self, part: Edit) -> Int {
   if not @watch.script.is_flexible(part) { return @length(part) else 0 }
