@@ -19,6 +19,7 @@
    offsets, and all its other curves.
 9. Nothing that can be heard is left out.
 10. Leaving out what's muted changes no other excerpt's times, offset or curves, nor their order.
+11. A sequence fits the length that it's said to need, and not a millisecond less.
 
 ## Other rules
 - The formats in README.md are the ones that the station uses. Keywords and messages are in English,
@@ -26,6 +27,9 @@
 - A loop that's told to last as long as the overlay that it's in is rejected, even beneath a voice.
 - A trim past the end, or a fade longer than what it fades, is rejected and never shortened to fit.
   Only a duck's ramps are cut to fit.
+- A sequence that has no room for its fixed items is told the shortest length at which all of it fits,
+  or else the mistake that stops it from fitting at any. If there's room for those but not for the
+  flexible item, the fade or the inner sequence that doesn't fit is reported.
 - Only one mistake is reported, and it may not be the earliest in the script.
 - Every segment is checked, even if the show doesn't use it. A flexible one is checked at each length
   that it's used at. If nothing uses it, it's checked at half the longest time, about 142,000 years.

@@ -20,6 +20,7 @@ type Assembler {
   built: Map<(Text, Millis?), Clip> = Map(),
   loop_bodies: Map<Size, Clip> = Map(),
   outlines: Map<Size, Outline> = Map(),
+  least_rooms: Map<Text, Millis> = Map(),
 }
   claim identical(@lengths.catalog, @catalog)
   claim every (name, room), clip in @built {
@@ -304,7 +305,13 @@ fn Assembler.flexible_sequence(edit self, at: Size, items: [Item], room: Millis)
   claim if succeeds { result.length == room }
 
   Outline { frame, flexible_index } = @outline(at, items)
-  left = Millis.of(room - frame.taken()) else fail Misfit.overrun(frame.taken(), room)
+  left = Millis.of(room - frame.taken()) else {
+    // If it doesn't fit in this either, it fits at no length, and that mistake is reported instead.
+    needed = @least_sequence_room(at, items)
+    _ = @flexible_sequence(at, items, needed)
+    fail Misfit.overrun(needed, room)
+  }
+
   var clip = @build(items[flexible_index].expression, left)
   for (direction, ramp) in crossfades_of(items, flexible_index) {
     fade = @fade(direction, ramp)
@@ -342,6 +349,37 @@ fn crossfades_of(items: [Item], index: Size) -> List<(Direction, read Ramp)> {
   if items[index].crossfade is some(ramp) { sides.push((:rising, ramp)) }
   if items.get(index + 1)?.crossfade is some(ramp) { sides.push((:falling, ramp)) }
   sides
+}
+
+// The least room in which a flexible part's fades and fixed items all fit.
+fn Assembler.least_room(edit self, expression: Expression) -> Millis {
+  match expression.form {
+    :recording(_) => panic("a recording isn't flexible")
+    :silence | :looped(_) => 0
+    :named(name) => @least_named_room(name) catch Problem(problem) {
+      fail Problem { ..problem, used_at: expression.at }
+    }
+    :sequence(items) => @least_sequence_room(expression.at, items) catch Misfit(misfit) {
+      fail misfit.problem(expression.at)
+    }
+    :overlay(layers) => layers.map(layer => @least_room(layer.expression)).max() else 0
+    :excerpt(inner, trim) => max(@least_room(inner) - @lengths.evaluate(trim.from), 0)
+    :fade(inner, _, ramp) => max(@least_room(inner), @lengths.evaluate(ramp.length))
+    :volume(inner, _) => @least_room(inner)
+  }
+}
+
+fn Assembler.least_named_room(edit self, name: Str) -> Millis {
+  if @least_rooms.get(name) is some(earlier) { return earlier }
+
+  least = @least_room(@catalog.definitions[name].body)
+  @least_rooms[name] = least
+  least
+}
+
+fn Assembler.least_sequence_room(edit self, at: Size, items: [Item]) -> Millis {
+  Outline { frame, flexible_index } = @outline(at, items)
+  max(frame.length, clips.end_of(frame.taken(), @least_room(items[flexible_index].expression)))
 }
 
 fn Assembler.fixed_items(edit self, items: [Item]) -> List<Clip?> {

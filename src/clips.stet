@@ -269,7 +269,7 @@ pub fn Sequence.finish(take self) -> Clip {
 
 // A sequence with a gap in place of one item. Filling the gap takes the same time and memory
 // however many other items there are.
-pub type Frame { before: Clip, gap: Part, after: Clip, end: Millis }
+pub type Frame { before: Clip, gap: Part, after: Clip, pub readonly length: Millis }
 
 // Takes out the item at this index. Its neighbors keep their own sides of any crossfades.
 pub fn Sequence.frame_around(self, index: Size) -> Frame {
@@ -279,12 +279,12 @@ pub fn Sequence.frame_around(self, index: Size) -> Frame {
     before: mix(@parts[..index]),
     gap: @parts[index],
     after: mix(@parts[index + 1..]),
-    end: @end,
+    length: @end,
   }
 }
 
 // How much longer the sequence is than what's in its gap.
-pub fn Frame.taken(self) -> Millis { @end - @gap.clip.length }
+pub fn Frame.taken(self) -> Millis { @length - @gap.clip.length }
 
 pub fn Frame.filled(self, take clip: Clip) -> Clip {
   require clip.length >= @gap.clip.length
