@@ -41,3 +41,8 @@ test "a sequence that fits at no length is told what prevents it" {
   )
   expect verdict("show s = sequence \{ v, {item} } for 10s") == mistake
 }
+
+test "looping a loop beneath a voice is reported at the outer `looped`" {
+  expect verdict(`show s = overlay { v, lit looped } segment lit = t looped volume 25%`)
+    == ":1:27: can't loop something that has no length of its own"
+}
