@@ -46,3 +46,28 @@ test "looping a loop beneath a voice is reported at the outer `looped`" {
   expect verdict(`show s = overlay { v, lit looped } segment lit = t looped volume 25%`)
     == ":1:27: can't loop something that has no length of its own"
 }
+
+test "looping anything flexible gets that message, wherever it is" {
+  flexible = each(
+    "silence",
+    "lit",
+    "t looped",
+    "lit from 1s fade in 1s volume 0%",
+    `sequence { j, lit }`,
+    `sequence { lit, silence }`,
+    `overlay { lit }`,
+    `overlay { silence, lit duck 25% down 1s up 1s }`,
+  )
+  (before, after) = each(
+    ("show s =", ""),
+    ("show s =", "for 1min"),
+    ("show s = v segment unused =", ""),
+    (`show s = overlay { v,`, "}"),
+    (`show s = sequence { v,`, "}"),
+    (`show s = sequence { v,`, "} for 1s"),
+    (`show s = sequence { v,`, "} for 1min"),
+  )
+  start = "{before} {flexible} "
+  expect verdict("{start}looped {after} segment lit = t looped")
+    == ":1:{start.size + 1}: can't loop something that has no length of its own"
+}
