@@ -120,6 +120,7 @@ fn Assembler.named(edit self, name: Str, room: Millis?) -> Clip {
 
 fn Assembler.loop_body(edit self, at: Size, body: Expression) -> Clip {
   if @loop_bodies.get(at) is some(earlier) { return earlier }
+  if @catalog.is_flexible(body) { fail Misfit.flexible_loop }
 
   clip = @build(body, none)
   @loop_bodies[at] = clip

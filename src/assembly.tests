@@ -109,7 +109,8 @@ test "flexible parts can't take their lengths from each other" {
 
 test "a loop needs an end, and something to repeat" {
   expect compiled("show main = tapis looped").starts_with(":1:19: nothing says when this ends")
-  expect compiled("show main = silence looped for 1s").starts_with(":1:13: nothing says when")
+  expect compiled("show main = silence looped for 1s")
+    == ":1:21: can't loop something that has no length of its own"
   expect compiled("show main = tapis for 0s looped for 1s")
     == ":1:26: can't loop something that lasts no time"
 }
@@ -180,7 +181,7 @@ test "flexible segments whose lengths depend on each other are rejected, even if
   expect compiled(`segment a = sequence { silence, tapis looped } show main = voix`)
     .starts_with(":1:13: the lengths of this sequence's flexible items depend only on each other")
   expect compiled(`segment a = overlay { voix looped, tapis looped } looped show main = voix`)
-    .starts_with(":1:13: the lengths of these layers depend only on each other")
+    == ":1:51: can't loop something that has no length of its own"
 }
 
 test "a length that cancels out still counts as deciding" {

@@ -8,6 +8,7 @@ pub type Misfit =
   | long_fade(fade: Millis, length: Millis)
   | slow_duck(Millis)
   | empty_loop
+  | flexible_loop
   | endless
   | only_flexible_layers
   | only_ducked_layers
@@ -26,6 +27,7 @@ fn Misfit.message(self) -> Text {
     :slow_duck(length) =>
       "a `duck` can take at most 1h to go down or up, and this takes {clock(length)}"
     :empty_loop => "can't loop something that lasts no time"
+    :flexible_loop => "can't loop something that has no length of its own"
     :endless => "nothing says when this ends: add `for` and a time, or overlay it with something that does end"
     :only_flexible_layers =>
       "the lengths of these layers depend only on each other: one of them has to end by itself"
