@@ -1,4 +1,4 @@
-// Short versions of the shows whose cost test/cost.sh checks. Each list is one that the owner gave.
+// Short versions of the shows that the scripts in test/ run. Each list is one that the owner gave.
 import ./compiler
 import ./text_list
 
@@ -109,4 +109,23 @@ test "the music makes room for a muted stand-in of 1,000 hours" {
 
     """
   expect table_of(script) == list
+}
+
+test "1,001 faded segments can each take the length of the next" {
+  edits = "fade in 1s fade out 1s volume 50%"
+  var script = "show s = s1\n"
+  for index in 1..=1000 {
+    script += "segment s{index} = v for length(s{index + 1}) {edits}\n"
+  }
+
+  list = """
+    s lasts 0:20.000
+       START       END    OFFSET  SOURCE
+    0:00.000  0:20.000  0:00.000  v.wav
+    0:00.000  0:20.000              × volume 50%
+    0:19.000  0:20.000              × linear fade from 1 to 0
+    0:00.000  0:01.000              × linear fade from 0 to 1
+
+    """
+  expect table_of("{script}segment s1001 = v for length(v) {edits}") == list
 }
