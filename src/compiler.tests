@@ -214,3 +214,28 @@ test "those scripts often use a segment's own length, both rightly and wrongly" 
   for seed in 0..40 { verdicts += rewrite_segments(u64(seed)) }
   for wanted in Verdict.all { expect verdicts.count(verdict => verdict == wanted) >= 10 }
 }
+
+fn shuffled(text: Str, edit rng: random.Rng) -> Text {
+  var definitions = text.lines()
+  rng.shuffle(edit definitions)
+  definitions.join("\n")
+}
+
+fn list_or_rejection(text: Str, name: Str) -> Text {
+  json_list.render(compile(text, name)) catch _ { "rejected" }
+}
+
+test "reordering definitions changes neither whether they're accepted nor the list" (seed: u64) {
+  var writer = Author { rng: random.new(seed) }
+  script = grow_script(edit writer, 12, 1)
+  writer.segment_count = script.segments.size
+  for _ in 0..20 {
+    index = writer.segment()
+    var next = copy script
+    if writer.rng.chance(0.5) { next.segments[index] = writer.part(3) }
+    text = next.text(1)
+    other = shuffled(text, edit writer.rng)
+    expect (other, list_or_rejection(other, "s{index}"))
+      == (other, list_or_rejection(text, "s{index}"))
+  }
+}

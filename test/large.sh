@@ -123,10 +123,30 @@ echo 'the longest chain of lengths, measured from inside the deepest groups'
   echo 'segment s0 = voix'
 } | expect_excerpts 1
 
+echo 'a long chain of lengths, by each way to need one, in each order'
+for link in \
+  'voix for length(s%d)' \
+  'voix for length(s%d) fade in 1s fade out 1s volume 50%%' \
+  'voix looped for 200s from length(s%d)' \
+  'overlay { tapis looped, sequence { voix for length(s%d) } }' \
+  'sequence { voix, crossfade length(s%d), voix }'
+do
+  {
+    echo 'segment s0 = voix'; repeat 20000 "segment s%d = $link"
+    echo 'segment last = s20000 show all = voix for length(last)'
+  } > chain
+  echo 'show all = voix' | expect_exit 0
+  mv out expected
+  for reorder in cat tac sort; do
+    $reorder chain | expect_exit 0
+    cmp expected out
+  done
+done
+
 echo 'a long ring of lengths'
 {
-  repeat 3000 'segment s%d = voix for length(s%d)'
-  echo 'segment s0 = voix for length(s3000) show all = voix'
+  repeat 100000 'segment s%d = voix for length(s%d)'
+  echo 'segment s0 = voix for length(s100000) show all = voix'
 } | expect_exit 1
 grep -q 'these lengths depend on each other' err
 
@@ -134,4 +154,3 @@ echo 'each way to nest far too deep'
 { echo 'show all = voix'; repeat 200000 'from 0s'; } | expect_too_deep
 { echo 'show all ='; repeat 200000 'sequence {'; } | expect_too_deep
 { repeat 20000 'segment s%d = s%d'; echo 'show s0 = voix'; } | expect_too_deep
-{ repeat 20000 'segment s%d = voix for length(s%d)' | tac; echo 'show s0 = voix'; } | expect_too_deep
