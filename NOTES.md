@@ -20,6 +20,7 @@
 9. Nothing that can be heard is left out.
 10. Leaving out what's muted changes no other excerpt's times, offset or curves, nor their order.
 11. A sequence fits the length that it's said to need, and not a millisecond less.
+12. Reordering definitions changes neither whether a script is accepted nor its list.
 
 ## Other rules
 - The formats in README.md are the ones that the station uses. Keywords and messages are in English,
@@ -58,8 +59,8 @@
   duck.
 - The silence before the first voice or after the last isn't a pause, however short it is.
 - A time is at most 2^53 − 1 ms, which any JSON reader keeps exact. Edits, groups and names may nest
-  4,000 levels deep, so that the stack can't run out. So may a chain of segments that each take the
-  `length` of one that's defined later.
+  4,000 levels deep, so that the stack can't run out. A chain of segments that each take another's
+  `length` has no limit.
 - Size and work have no limit. The list is built in memory, at about 600 bytes for an excerpt with one
   curve, so a 1 ms loop takes 1 GB for each hour. Segments that each play the one before twice can
   double the work at each level, even if they list nothing.

@@ -10,7 +10,8 @@ import ./misfit { Misfit }
 pub type Lengths {
   pub readonly catalog: read Catalog,
   known: Map<Text, Millis> = Map(),
-  waiting: List<Text> = [],  // The segments being measured, each of which needs the next.
+  waiting: List<Text> = [],          // The segments being measured, each of which needs the next.
+  waiting_names: Set<Text> = Set(),  // The same ones, so that a long chain needn't be searched.
 }
   claim every name, length in @known { @catalog.timing().lengths.get(name) == length }
 
@@ -48,22 +49,40 @@ fn Lengths.length_of(edit self, name: Name) -> Millis {
     fail Problem { at: name.at, message: "`{name.text}` has no length of its own" }
   }
 
-  if @waiting.find(name.text) is some(first) {
+  if @waiting_names.has(name.text) and @waiting.find(name.text) is some(first) {
     cycle = catalog.cycle_text(@waiting[first..])
     fail Problem { at: name.at, message: "these lengths depend on each other: {cycle}" }
   }
 
   @waiting.push(name.text)
-  length = @measure(definition.body)
+  @waiting_names.add(name.text)
+  if @waiting.size == 1 { @measure_chain() } else { @measure_last_waiting() }
+  @known[name.text]
+}
+
+// A chain may be too long for the stack. When it gets too deep, its segments are still waiting, so
+// this carries on from the last of them, and then goes back to the others.
+fn Lengths.measure_chain(edit self) {
+  while not @waiting.is_empty() {
+    @measure_last_waiting() catch TooDeep(_) {}
+  }
+}
+
+fn Lengths.measure_last_waiting(edit self) {
+  require not @waiting.is_empty()
+
+  name = @waiting[@waiting.size - 1]
+  length = @measure(@catalog.definitions[name].body)
   _ = @waiting.pop()
-  @known[name.text] = length
-  length
+  @waiting_names.swap_remove(name)
+  @known[name] = length
 }
 
 fn Lengths.measure(edit self, expression: Expression) -> Millis {
   proved require not @catalog.timing().is_flexible(expression)
   claim if succeeds { @catalog.timing().lasts(expression, result) }
 
+  // No one definition is deeper than this, so `measure_chain` always gets further.
   max_depth syntax.max_nesting
 
   @measure_form(expression) catch Misfit(misfit) { fail misfit.problem(expression.at) }

@@ -115,11 +115,11 @@ echo 'the deepest edit, and one more'
 echo 'the deepest groups'
 { echo 'show all ='; repeat 3998 'sequence {'; echo voix; repeat 3998 '}'; } | expect_excerpts 1
 
-echo 'the longest chain of lengths, measured from inside the deepest groups'
+echo 'a long chain of lengths, measured from inside the deepest groups'
 {
-  echo 'show all ='; repeat 3995 'sequence {'; echo 'voix for length(s3998)'; repeat 3995 '}'
+  echo 'show all ='; repeat 3995 'sequence {'; echo 'voix for length(s20000)'; repeat 3995 '}'
   # These play the show, so it's built before any is measured. That makes them 4,000 levels deep.
-  repeat 3998 'segment s%d = all for length(s%d)'
+  repeat 20000 'segment s%d = all for length(s%d)'
   echo 'segment s0 = voix'
 } | expect_excerpts 1
 
