@@ -26,9 +26,10 @@ type Assembler {
   claim every (name, room), clip in @built {
     (room else @catalog.timing().lengths.get(name)) == clip.length
   }
+  claim every _, outline in @outlines { @catalog.timing().is_flexible(outline.flexible) }
 
-// The fixed items of a flexible sequence, and the index of the other one.
-data Outline { frame: Frame, flexible_index: Size }
+// The fixed items of a flexible sequence, and the other one with its index.
+data Outline { frame: Frame, flexible: Frozen<Expression>, index: Size }
 
 // Returns the clip of this name. All the definitions are checked, even those that it doesn't use.
 pub fn assemble(catalog: Catalog, wanted: Str) -> Clip {
@@ -305,7 +306,7 @@ fn Assembler.fixed_sequence(edit self, items: [Item]) -> Clip {
 fn Assembler.flexible_sequence(edit self, at: Size, items: [Item], room: Millis) -> Clip {
   claim if succeeds { result.length == room }
 
-  Outline { frame, flexible_index } = @outline(at, items)
+  Outline { frame, flexible, index } = @outline(at, items)
   left = Millis.of(room - frame.taken()) else {
     // If it doesn't fit in this either, it fits at no length, and that mistake is reported instead.
     needed = @least_sequence_room(at, items)
@@ -313,8 +314,8 @@ fn Assembler.flexible_sequence(edit self, at: Size, items: [Item], room: Millis)
     fail Misfit.overrun(needed, room)
   }
 
-  var clip = @build(items[flexible_index].expression, left)
-  for (direction, ramp) in crossfades_of(items, flexible_index) {
+  var clip = @build(flexible, left)
+  for (direction, ramp) in crossfades_of(items, index) {
     fade = @fade(direction, ramp)
     clip = clip.shaped(fade) catch misfit { fail misfit.problem(ramp.length.at) }
   }
@@ -339,7 +340,12 @@ fn Assembler.outline(edit self, at: Size, items: [Item]) -> Outline {
     @add_item(edit sequence, item, fixed[index] else clips.silence(gap))
   }
 
-  outline = Outline { frame: sequence.frame_around(flexible_index), flexible_index }
+  outline = Outline {
+    frame: sequence.frame_around(flexible_index),
+    flexible: items[flexible_index].expression,
+    index: flexible_index,
+  }
+
   @outlines[at] = outline
   outline
 }
@@ -379,8 +385,8 @@ fn Assembler.least_named_room(edit self, name: Str) -> Millis {
 }
 
 fn Assembler.least_sequence_room(edit self, at: Size, items: [Item]) -> Millis {
-  Outline { frame, flexible_index } = @outline(at, items)
-  max(frame.length, clips.end_of(frame.taken(), @least_room(items[flexible_index].expression)))
+  Outline { frame, flexible, .. } = @outline(at, items)
+  max(frame.length, clips.end_of(frame.taken(), @least_room(flexible)))
 }
 
 fn Assembler.fixed_items(edit self, items: [Item]) -> List<Clip?> {

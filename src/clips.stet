@@ -184,6 +184,7 @@ pub type Sequence { parts: List<Part> = [], pub readonly end: Millis = 0 }
   claim @end == if @parts.last() is some(last) { last.at + last.clip.length } else { 0 }
   // No item plays on after the last one.
   claim every part in @parts { part.at + part.clip.length <= @end }
+  claim are_in_order(@parts)
 
 pub fn Sequence.new() -> Sequence { Sequence {} }
 
@@ -252,6 +253,7 @@ pub fn Sequence.crossfade_to(edit self, take clip: Clip, crossfade: Crossfade) {
 
 fn Sequence.place(edit self, at: Millis, take clip: Clip) {
   proved require at + clip.length >= @end
+  proved require if @parts.last() is some(last) { last.at <= at }
 
   @end = end_of(at, clip.length)
   @parts.push(Part { at, clip })
@@ -264,16 +266,29 @@ pub fn Sequence.finish(take self) -> Clip {
     every time: Int { heard(result, time, []) == (old self).heard_at(time) }
   }
 
+  // So a cut can always search it.
+  claim if succeeds { result.content is :mix(_, true) }
+
   mix(@parts)
 }
 
 // A sequence with a gap in place of one item. Filling the gap takes the same time and memory
 // however many other items there are.
 pub type Frame { before: Clip, gap: Part, after: Clip, pub readonly length: Millis }
+  // The earlier items end by the end of the gap, and any later ones end the sequence.
+  claim @before.length <= @gap.end() and @length == max(@gap.end(), @after.length)
 
 // Takes out the item at this index. Its neighbors keep their own sides of any crossfades.
 pub fn Sequence.frame_around(self, index: Size) -> Frame {
   require index < @parts.size
+  claim succeeds
+  claim if succeeds { result.length == @end and result.gap == @parts[index] }
+  claim if succeeds {
+    every time: Int {
+      heard(result.before, time, []) == heard_in_mix(@parts[..index], time, [])
+        and heard(result.after, time, []) == heard_in_mix(@parts[index + 1..], time, [])
+    }
+  }
 
   Frame {
     before: mix(@parts[..index]),
@@ -289,13 +304,33 @@ pub fn Frame.taken(self) -> Millis { @length - @gap.clip.length }
 pub fn Frame.filled(self, take clip: Clip) -> Clip {
   require clip.length >= @gap.clip.length
 
+  spec extra = old clip.length - @gap.clip.length
+  claim succeeds == (@length + extra <= max_millis)
+  claim if succeeds { result.length == @length + extra }
+
+  // The clip starts where the gap did, and the later items move by just the time that it adds.
+  claim if succeeds {
+    every time: Int {
+      heard(result, time, [])
+        == heard(@before, time, [])
+          + heard(old clip, time - @gap.at, [])
+          + heard(@after, time - extra, [])
+    }
+  }
+
   delay = clip.length - @gap.clip.length
   mix([Part { at: 0, clip: @before }, Part { at: @gap.at, clip }, Part { at: delay, clip: @after }])
 }
 
 fn mix(take parts: List<Part>) -> Clip {
   var length: Millis = 0, start: Millis = 0, is_ordered = true
-  for part in parts {
+  for index, part in parts {
+    invariant is_ordered == are_in_order(parts[..index])
+    invariant start == if index > 0 { parts[index - 1].at } else { 0 }
+    invariant if is_ordered {
+      length == if index > 0 { parts[index - 1].end() } else { 0 }
+    }
+
     end = end_of(part.at, part.clip.length)
     is_ordered = is_ordered and start <= part.at and length <= end
     start = part.at

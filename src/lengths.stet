@@ -14,6 +14,10 @@ pub type Lengths {
   waiting_names: Set<Text> = Set(),  // The same ones, so that a long chain needn't be searched.
 }
   claim every name, length in @known { @catalog.timing().lengths.get(name) == length }
+  claim every name in @waiting {
+    @catalog.definitions.get(name) is some(definition)
+      and not @catalog.timing().is_flexible(definition.body)
+  }
 
 pub fn Lengths.new(catalog: read Catalog) -> Lengths { Lengths { catalog } }
 

@@ -174,6 +174,26 @@ pub proof fn mix_is_silent_between_parts(parts: [Part], offset: Int, gains: [Gai
   }
 }
 
+// Parts that aren't playing can be left out of a mix.
+pub proof fn only_playing_parts_count(
+  parts: [Part],
+  low: Int,
+  high: Int,
+  offset: Int,
+  gains: [Gain],
+) {
+  require 0 <= low <= high <= parts.size
+  require every index, part in parts {
+    low <= index < high or not 0 <= offset - part.at < part.clip.length
+  }
+
+  claim unmuted_in_mix(parts, offset, gains) == unmuted_in_mix(parts[low..high], offset, gains)
+
+  if parts.is_empty() { return }
+  count = parts.size - 1
+  only_playing_parts_count(parts[..count], min(low, count), min(high, count), offset, gains)
+}
+
 pub spec fn under(gains: [Gain], sounds: [Sound]) -> [Sound] {
   sounds.map(sound => Sound { ..sound, gains: gains + sound.gains })
 }

@@ -160,7 +160,7 @@ fn Parser.items(edit self) -> List<Item> {
       _ = @eat(",")
     }
 
-    items.push(Item { crossfade, expression: @expression() })
+    items.push(Item { crossfade, expression: Frozen.of(@expression()) })
     _ = @eat(",")
     if @eat("}") { return items }
   }

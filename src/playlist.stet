@@ -112,6 +112,24 @@ fn add_entries(edit entries: List<Entry>, clip: Clip, window: Window, outer: [En
     }
     :mix(parts, is_ordered) => {
       (low, high) = clips.parts_between(parts.value, is_ordered, window.offset, window.end_offset())
+      prove every time: Int {
+        if window.is_on_air(time) {
+          shown(clip, window, outer, time) == unmuted_in_mix(
+            parts.value[low..high],
+            window.offset_at(time),
+            gains_under(outer, time),
+          )
+        }
+      } by {
+        meaning.only_playing_parts_count(
+          parts.value,
+          low,
+          high,
+          window.offset_at(time),
+          gains_under(outer, time),
+        )
+      }
+
       add_parts(edit entries, parts.value[low..high], window, outer)
     }
   }

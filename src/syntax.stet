@@ -32,8 +32,9 @@ pub data Layer { expression: Expression, ducking: Ducking? }
 
 pub data Ducking { percent: DuckPercent, down: Time, up: Time }
 
-// A sequence's first item has no crossfade.
-pub data Item { crossfade: Ramp?, expression: Expression }
+// A sequence's first item has no crossfade. The expression is shared, so that assembling can keep a
+// flexible one without copying it.
+pub data Item { crossfade: Ramp?, expression: Frozen<Expression> }
 
 // With no `to`, the excerpt runs to the end of its source.
 pub data Trim { from: Time, to: Time? }

@@ -39,7 +39,12 @@ pub fn spans(voice: Clip, view: Span, reach: Millis) -> List<Span> {
   }
 
   window = Window { start: view.start, offset: view.start, length: view.end - view.start }
+  spec before = found
   if window.onto_part(0, voice.length) is some(visible) { add_spans(edit found, voice, visible) }
+  prove every offset: Int {
+    covers(found, offset) == (covers(before, offset) or covers_after(found, before.size, offset))
+  }
+
   if first_on(voice, view.end, view.end + reach) is some(at) {
     found.push(Span { start: at, end: at + 1 })
   }
@@ -50,13 +55,22 @@ pub fn spans(voice: Clip, view: Span, reach: Millis) -> List<Span> {
   found
 }
 
+spec fn starts_with(all: [Span], earlier: [Span]) -> Bool {
+  earlier.size <= all.size and every index, span in earlier { all[index] == span }
+}
+
+// Whether one of the spans after the first `count` covers the offset.
+spec fn covers_after(all: [Span], count: Int, offset: Int) -> Bool {
+  any index, span in all { index >= count and span.start <= offset < span.end }
+}
+
 // Adds spans that cover each excerpt that the window shows of the clip.
 fn add_spans(edit found: List<Span>, clip: Clip, window: Window) {
   proved require window.offset + window.length <= clip.length
+  claim starts_with(found, old found)
   claim every time: Int {
-    covers(found, time)
-      == (covers(old found, time)
-        or (window.is_on_air(time) and is_on(clip, window.offset_at(time))))
+    covers_after(found, (old found).size, time)
+      == (window.is_on_air(time) and is_on(clip, window.offset_at(time)))
   }
 
   match clip.content {
@@ -77,10 +91,10 @@ fn add_spans(edit found: List<Span>, clip: Clip, window: Window) {
 
 fn add_repeated_spans(edit found: List<Span>, body: Clip, window: Window) {
   proved require body.length > 0
+  claim starts_with(found, old found)
   claim every time: Int {
-    covers(found, time)
-      == (covers(old found, time)
-        or (window.is_on_air(time) and is_on(body, window.offset_at(time) % body.length)))
+    covers_after(found, (old found).size, time)
+      == (window.is_on_air(time) and is_on(body, window.offset_at(time) % body.length))
   }
 
   // If one whole repeat is all silence or all voice, so are the rest, and there may be billions.
@@ -95,10 +109,24 @@ fn add_repeated_spans(edit found: List<Span>, body: Clip, window: Window) {
 
     count = found.size
     add_spans(edit found, body, whole)
+    prove every offset in 0..body.length {
+      is_on(body, offset) == covers_after(found, count, whole.start + offset)
+    }
+
     if found.size == count { return }
 
+    spec unsorted = found
     found[count..].sort_by_int(span => span.start)
+    prove every time: Int {
+      covers_after(found, count, time) == covers_after(unsorted, count, time)
+    }
+
     if first_pause(found[count..], whole.start) >= whole.end() {
+      prove every offset in 0..body.length { is_on(body, offset) } by {
+        prove covers(found[count..], whole.start + offset)
+        prove covers_after(found, count, whole.start + offset)
+      }
+
       found.truncate(count)
       found.push(Span { start: window.start, end: window.end() })
       return
@@ -106,13 +134,13 @@ fn add_repeated_spans(edit found: List<Span>, body: Clip, window: Window) {
   }
 
   for repeat in window.offset / body.length..window.end_offset().ceil_div(body.length) {
+    invariant starts_with(found, old found)
     invariant every time: Int {
-      covers(found, time)
-        == (covers(old found, time)
-          or (window.is_on_air(time)
-            and (window.offset_at(time) < repeat * body.length
-              or (is_sampled and 0 <= window.offset_at(time) - sample * body.length < body.length))
-            and is_on(body, window.offset_at(time) % body.length)))
+      covers_after(found, (old found).size, time)
+        == (window.is_on_air(time)
+          and (window.offset_at(time) < repeat * body.length
+            or (is_sampled and 0 <= window.offset_at(time) - sample * body.length < body.length))
+          and is_on(body, window.offset_at(time) % body.length))
     }
 
     if is_sampled and repeat == sample { continue }
@@ -197,7 +225,12 @@ fn last_on(clip: Clip, from: Int, to: Int) -> Int? {
     :mix(parts, is_ordered) => {
       (low, high) = clips.parts_between(parts.value, is_ordered, start, end)
       var last: Int? = none
-      for part in reverse parts.value[low..high] {
+      for index in reverse low..high {
+        invariant every done in index..parts.size {
+          is_off(parts[done].clip, (last else start - 1) + 1 - parts[done].at, end - parts[done].at)
+        }
+
+        part = parts[index]
         after = if last is some(at) { at + 1 } else { start }
         if is_ordered and part.end() <= after { break }
         if last_on(part.clip, after - part.at, end - part.at) is some(at) { last = part.at + at }
