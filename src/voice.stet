@@ -115,16 +115,11 @@ fn add_repeated_spans(edit found: List<Span>, body: Clip, window: Window) {
 
     if found.size == count { return }
 
-    spec unsorted = found
     found[count..].sort_by_int(span => span.start)
-    prove every time: Int {
-      covers_after(found, count, time) == covers_after(unsorted, count, time)
-    }
 
     if first_pause(found[count..], whole.start) >= whole.end() {
       prove every offset in 0..body.length { is_on(body, offset) } by {
         prove covers(found[count..], whole.start + offset)
-        prove covers_after(found, count, whole.start + offset)
       }
 
       found.truncate(count)
@@ -134,7 +129,6 @@ fn add_repeated_spans(edit found: List<Span>, body: Clip, window: Window) {
   }
 
   for repeat in window.offset / body.length..window.end_offset().ceil_div(body.length) {
-    invariant starts_with(found, old found)
     invariant every time: Int {
       covers_after(found, (old found).size, time)
         == (window.is_on_air(time)
