@@ -1,9 +1,7 @@
 # Notes
 
 ## Open questions
-- Should an excerpt be left out if only a `duck 0%` holds it at 0% from its start to its end? The
-  ticket on muting leaves out what's at 0% throughout, but rule 8 says that a duck never changes which
-  excerpts are listed, and the ticket doesn't name that rule. So for now such an excerpt stays.
+None.
 
 ## Rules that must always hold
 1. No excerpt reaches outside its recording.
@@ -14,7 +12,8 @@
 5. No time is ever rounded.
 6. Segments whose lengths depend only on each other are rejected. No length is guessed.
 7. Whenever the voice is on, a duck's gain is exactly its percentage. It's never below that or above
-   full, and never moves faster than its ramps, however the show is trimmed.
+   full, and never moves faster than its ramps, however the show is trimmed. Where a ducked overlay
+   repeats, the join is a cut, and the gain may jump there.
 8. Ducking changes only volume. With each `duck` taken out, the list has the same excerpts, times and
    offsets, and all its other curves.
 9. Nothing that can be heard is left out.
@@ -38,8 +37,8 @@
 - A part can use the `length` of the segment that it's in, as long as it doesn't decide that length.
   One that cancels out still counts, so x can't be `a from length(x) to length(x) + 5s`.
 - Something flexible can't be looped or have its `length` taken.
-- A crossfade can't be longer than either neighbor, and fades only those two. Fades may overlap, and
-  then they multiply.
+- A crossfade can't be longer than either neighbor, and fades only those two. Fades and crossfades may
+  overlap, and then they multiply.
 - Something that lasts no time is allowed and adds no excerpt, but can't be looped.
 - An excerpt is muted if `volume 0%` is on it or on anything around it, whatever its other volumes.
   It's left out of the list with all of its curves, but keeps its time, is still voice to a duck, and

@@ -142,6 +142,9 @@ nested, and even at 0%. Silence isn't voice, and ducked layers don't affect each
 - Edits around the overlay work on the result. A trim keeps what's left of each ramp, even if it
   removes the voice that caused it. Each repeat of a looped overlay is the same, and ducks in nested
   overlays multiply.
+- Where a ducked overlay repeats, the join is a cut, and the gain may jump there. Looping the voice
+  inside the overlay gives a ramp instead, as in
+  `overlay { sequence { voix, silence for 3s } looped, tapis looped duck 25% down 1s up 1s } for 30s`.
 
 ## The list
 

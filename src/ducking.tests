@@ -150,6 +150,14 @@ test "ducks in nested overlays multiply, and each repeat is the same" {
   expect table_of(script) == list
 }
 
+test "the gain jumps where an overlay repeats, but has a ramp if the voice loops inside it" {
+  voice = `sequence { voix, silence for 3s }`
+  music = "tapis looped duck 25% down 1s up 1s"
+  ramp = "0:22.000  0:23.000              × linear fade from 1 to 1/4"
+  expect not table_of("show s = overlay \{ {voice}, {music} } looped for 30s").contains(ramp)
+  expect table_of("show s = overlay \{ {voice} looped, {music} } for 30s").contains(ramp)
+}
+
 test "a voice that loops for years isn't worked through" {
   script = """
     recording bip = "bip.wav" 1s
