@@ -96,7 +96,9 @@ item, an overlay of only flexible layers, and an edit of any of them that has no
   `sequence { journal, tapis looped, jingle } for 1h` fills the hour exactly.
 
 A script is rejected if nothing settles a length: two loops that are only overlaid on each other,
-two flexible items in one sequence, or segments that each need the other's `length`.
+two flexible items in one sequence, or segments that each need the other's `length`. A chain of
+lengths that isn't circular may be as long as you like. If a sequence is told that it "needs at least"
+some time, that's the shortest at which all of it fits.
 
 ### Ducking
 
@@ -206,6 +208,8 @@ memory, or rule out a crash.
 - An overlay plays each layer once from its start, and lasts as long as the longest.
 - A sequence's next item starts just when the others end, or earlier by the length of its crossfade.
   A crossfade fades its two neighbors in step, and nothing else.
+- A flexible item starts where the gap that was left for it does. The items before it stay as they
+  were, and those after it move by just the time that it adds.
 
 **A duck** is proved for any layer and any voice. src/meaning.stet defines its gain.
 
@@ -227,24 +231,28 @@ memory, or rule out a crash.
   original fade's level at each millisecond, however it was trimmed.
 
 **Checked on every run:** that the definitions have been sorted so that each comes once, after those
-that it plays. The proofs about lengths rely on that order.
+that it plays. The proofs about lengths rely on that order. Also that a sequence fits the length
+that it's said to need, by building it at that length.
 
 **Only tested:**
 
 - Reading scripts and times, collecting their definitions, and the command line.
 - That the list is of the show or segment that you asked for, and is headed by its name and length.
-- That a correct script is accepted, and what's said about a wrong one.
+- That a correct script is accepted, and what's said about a wrong one. That includes that a sequence
+  fits nothing shorter than it's said to need.
+- That the order of definitions changes neither whether a script is accepted nor its list.
 - That flexible segments whose lengths depend on each other are rejected.
-- That assembling passes each edit the parts, times, shape and volume that the script wrote, and that
-  a flexible part's fade out finishes at its `to` or `for`. The proofs only show that the lengths
-  come out right.
+- That assembling passes each edit the parts, times, shape and volume that the script wrote, that a
+  flexible item gets its own sides of its crossfades, and that a flexible part's fade out finishes at
+  its `to` or `for`. The proofs only show that the lengths come out right.
 - That assembling ducks every overlay that asks for it, and plays the ducked layers.
 - Where the list splits its excerpts, and the order of those that start together. That includes that
   ducking splits none, that a low stretch is one curve, and that leaving out what's muted splits,
   joins or reorders no other excerpt or curve.
 - That what's muted is still checked.
-- That what's trimmed away or muted takes little time. REVIEWS.md has the known exceptions, which can
-  take gigabytes: a long flexible segment that's used at many lengths, and a duck's muted voice.
+- That what's trimmed away or muted takes little time. The known exceptions are a duck's muted voice
+  that has pauses or isn't a loop, many cuts of an overlay of thousands of layers, and thousands of
+  flexible parts that are each used at many lengths.
 - The table. Its levels come from the same proved function as the JSON's, and reducing them to
   fractions is proved exact, but writing its rows isn't proved.
 
