@@ -1,6 +1,6 @@
 #!/bin/sh
 # Checks that the built program, $PROGRAM, spends little on what it doesn't list. Each limit on
-# processor time is ten or more times what's needed, so that a slow machine still passes.
+# processor time is many times what's needed, so that a slow machine still passes.
 set -eu
 
 recordings='recording v = "v.wav" 20s recording t = "t.wav" 3min recording m = "m.wav" 1000h'
@@ -66,7 +66,9 @@ link='silence for 4640ms, v for 4s'
 
 # Defines `all` as COUNT links over a ducked loop, written out or as one loop.
 all_written_out() { echo "segment all = overlay { sequence { $(repeat "$1" "$link") } $ducked }"; }
-all_looped() { echo "segment all = overlay { sequence { $link } looped for $(($1 * 8640))ms $ducked }"; }
+all_looped() {
+  echo "segment all = overlay { sequence { $link } looped for $(($1 * 8640))ms $ducked }"
+}
 
 first_8s_of_each_link() {
   echo 'show s = sequence {'; seq 0 8640 604791360 | sed 's/.*/all from &ms for 8s/'; echo '}'
