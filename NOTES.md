@@ -16,56 +16,49 @@ None.
    repeats, the join is a cut, and the gain may jump there.
 8. Ducking changes only volume. With each `duck` taken out, the list has the same excerpts, times and
    offsets, and all its other curves.
-9. Nothing that can be heard is left out.
-10. Leaving out what's muted changes no other excerpt's times, offset or curves, nor their order.
-11. A sequence fits the length that it's said to need, and not a millisecond less.
-12. Reordering definitions changes neither whether a script is accepted nor its list.
+9. Nothing that can be heard is left out, and leaving out what's muted changes no other excerpt's
+   times, offset or curves, nor their order.
+10. A sequence fits the length that it's said to need, and not a millisecond less.
+11. Reordering definitions changes neither whether a script is accepted nor its list.
 
 ## Other rules
-- The formats in README.md are the ones that the station uses. Keywords and messages are in English,
-  and names may be in French.
-- A loop that's told to last as long as the overlay that it's in is rejected, even beneath a voice.
-- A trim past the end, or a fade longer than what it fades, is rejected and never shortened to fit.
-  Only a duck's ramps are cut to fit.
-- A sequence that has no room for its fixed items is told the shortest length at which all of it fits,
-  or else the mistake that stops it from fitting at any. If there's room for those but not for the
-  flexible item, the fade or the inner sequence that doesn't fit is reported.
-- Only one mistake is reported, and it may not be the earliest in the script.
-- Every segment is checked, even if the show doesn't use it. A flexible one is checked at each length
-  that it's used at. If nothing uses it, it's checked at half the longest time, about 142,000 years.
-- A segment can't contain itself, even in a part that's trimmed away.
-- A part can use the `length` of the segment that it's in, as long as it doesn't decide that length.
-  One that cancels out still counts, so x can't be `a from length(x) to length(x) + 5s`.
-- Something flexible can't be looped or have its `length` taken.
-- A crossfade can't be longer than either neighbor, and fades only those two. Fades and crossfades may
-  overlap, and then they multiply.
-- Something that lasts no time is allowed and adds no excerpt, but can't be looped.
-- An excerpt is muted if `volume 0%` is on it or on anything around it, whatever its other volumes.
-  It's left out of the list with all of its curves, but keeps its time, is still voice to a duck, and
-  is still checked. One that's only quiet, faded or ducked stays.
-- A volume may be over 100%.
-- Excerpts that start together are listed in the order that they were written in. Adjacent excerpts
-  are never merged.
-- A file name is passed on as it's written, except that the table shows a control character as �, and
-  leaves out marks of text direction. Two recordings that spell it the same way must declare the same
-  duration. Names are compared as spelled, so `"é.wav"`, `"./é.wav"` and the same name with its accent
-  typed separately are three files.
+
+### Reading a script
 - A line ends at LF, CR LF, CR or any other line break of Unicode's (VT, FF, NEL, LS and PS). So does
   a comment, and a file name can't hold one.
 - Keywords can't be names, including `silence`, `sequence`, `volume` and `duck`. `down` and `up` can.
-- A duck's times decide no length, so they may use the `length` of the segment that they're in.
+- Two recordings that spell a file name the same way must declare the same duration. `"é.wav"`,
+  `"./é.wav"` and the same name with its accent typed separately are three files.
+- A time is at most 2^53 − 1 ms, which any JSON reader keeps exact.
+- Edits, groups and names may nest 4,000 levels deep, so that the stack can't run out.
+
+### Lengths
+- A segment can't contain itself, even in a part that's trimmed away.
+- A part can use the `length` of the segment that it's in, as long as it doesn't decide that length.
+  A duck's times never decide one. A loop that's told to last as long as its overlay does, even beneath
+  a voice. So does a length that cancels out: x can't be `a from length(x) to length(x) + 5s`.
+- Something flexible can't be looped or have its `length` taken.
+- Something that lasts no time is allowed and adds no excerpt, but can't be looped.
+
+### Edits
+- A trim past the end, a fade longer than what it fades, or a crossfade longer than either neighbor is
+  rejected, and never shortened to fit.
+- Fades and crossfades may overlap, and then they multiply.
+- A volume may be over 100%.
 - A ducked layer is voice to an overlay further out, if it's inside a layer of that one that doesn't
   duck.
-- The silence before the first voice or after the last isn't a pause, however short it is.
-- A time is at most 2^53 − 1 ms, which any JSON reader keeps exact. Edits, groups and names may nest
-  4,000 levels deep, so that the stack can't run out. A chain of segments that each take another's
-  `length` has no limit.
-- Size and work have no limit. The list is built in memory, at about 600 bytes for an excerpt with one
-  curve, so a 1 ms loop takes 1 GB for each hour. Segments that each play the one before twice can
-  double the work at each level, even if they list nothing.
-- A flexible segment's fixed parts are built once, however many lengths it's used at. Only its
-  flexible parts and their edits cost time and memory at each length.
-- What's trimmed away or never used isn't worked through. But a duck looks for the nearest voice on
-  each side of a trim, as far as its two times added together, and a cut of an overlay may look at
-  each of its layers.
-- What's muted isn't worked through either, except as a duck's voice. README.md says what that costs.
+- To a duck, the silence before the first voice or after the last isn't a pause, however short it is.
+
+### Mistakes
+- Every segment is checked, even if the show doesn't use it. A flexible one is checked at each length
+  that it's used at. If nothing uses it, it's checked at half the longest time, about 142,000 years.
+- Only one mistake is reported, and it may not be the earliest in the script.
+- A sequence is only told what it "needs at least" if it has no room for its fixed items. If it would
+  fit at no length, it's told why instead. If there's room for those items but not for the flexible
+  one, the fade or the inner sequence that doesn't fit is reported.
+
+### The list
+- Excerpts that start together are listed in the order that they were written in. Adjacent excerpts
+  are never merged.
+- A file name is passed on as it's written, except that the table shows a control character as �, and
+  leaves out marks of text direction.

@@ -53,7 +53,7 @@ matinale lasts 1:06.500
 
 A script has these definitions, in any order. Line breaks mean nothing, commas between items are
 optional, and `#` begins a comment, which runs to the end of its line. A name is a letter, and then
-letters, digits, `_` or `-`.
+letters, digits, `_` or `-`. Names may be in French, while keywords and messages are in English.
 
 | Definition | |
 |-|-|
@@ -175,12 +175,27 @@ the table and the JSON with all of its curves, and no other volume brings it bac
 - What's muted keeps its time, so nothing moves up, and a neighbor keeps its own side of a crossfade.
   If nothing is left, the list is that of a silence of the same length.
 - It's still voice, so music ducks under a muted stand-in. It's still checked for mistakes too.
-- As a voice, a muted loop without pauses costs no more for more repeats. One with pauses, however
-  short, takes about 16 bytes for each excerpt of each repeat. So 1 ms of voice and 1 ms of silence
-  take 30 MB for each hour, and 1,000 hours of them can use up the memory.
 - An excerpt that's only quiet stays, even at 1% of 1%. So does one that fades from or to silence.
 - A duck never changes which excerpts are listed, so one stays even if a `duck 0%` holds it at 0% from
   its start to its end.
+
+## Time and memory
+
+The program sets no limit on the size of a list or the work that a script asks for. In general, you
+pay for what's listed. What's trimmed away, muted or never used isn't worked through, and a flexible
+segment's fixed parts are built once, however many lengths it's used at. These things can be costly:
+
+- **A long list.** It's built in memory, at about 600 bytes for an excerpt with one curve. So a 1 ms
+  loop takes 1 GB for each hour.
+- **A duck's voice, even if it's muted.** A loop without pauses costs no more for more repeats, but
+  any other voice takes about 16 bytes for each excerpt, in each repeat. So 1 ms of voice and 1 ms of
+  silence take 30 MB for each hour, and 1,000 hours of them can use up the memory. A duck also looks
+  for the nearest voice on each side of a trim, as far as its two times added together.
+- **Many cuts of an overlay that has thousands of layers.** Each cut may look at every layer.
+- **Thousands of flexible parts that are each used at many lengths.** They and their edits take time
+  and memory at each length.
+- **Segments that each play the one before twice.** The work can double at each level, even if they
+  list nothing.
 
 ## What's proved, and what's tested
 
@@ -250,9 +265,7 @@ that it's said to need, by building it at that length.
   ducking splits none, that a low stretch is one curve, and that leaving out what's muted splits,
   joins or reorders no other excerpt or curve.
 - That what's muted is still checked.
-- That what's trimmed away or muted takes little time. The known exceptions are a duck's muted voice
-  that has pauses or isn't a loop, many cuts of an overlay of thousands of layers, and thousands of
-  flexible parts that are each used at many lengths.
+- That what's trimmed away or muted takes [little time](#time-and-memory).
 - The table. Its levels come from the same proved function as the JSON's, and reducing them to
   fractions is proved exact, but writing its rows isn't proved.
 
