@@ -1,14 +1,5 @@
 // What a rejection tells the producer to do has to work.
-import ./compiler
-import ./problem { Problem }
-
-const recordings = `recording v = "v.wav" 20s recording t = "t.wav" 15s recording j = "j.wav" 6s`
-
-fn verdict(script: Str) -> Text {
-  text = "{script}\n{recordings}"
-  _ = compiler.compile(text) catch Problem(problem) { return problem.report("", text) }
-  "accepted"
-}
+import ./helpers { verdict }
 
 test "the length that a sequence needs counts its flexible item's crossfades, fades and parts" {
   (sequence, needed) = each(

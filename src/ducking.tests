@@ -1,12 +1,5 @@
 // Whole scripts that duck. Each list that's written out in full is one that the owner gave.
-import ./compiler
-import ./json_list
-import ./problem { Problem }
-import ./text_list
-
-const recordings = `recording voix = "voix.wav" 20s recording tapis = "tapis.flac" 15s`
-
-fn table_of(script: Str) -> Text { text_list.render(compiler.compile("{recordings}\n{script}")) }
+import ./helpers { json_of, table_of, verdict }
 
 test "music is full in the intro, low under the voice, and comes back up" {
   script = """
@@ -63,7 +56,7 @@ test "a pause is only left low if it's shorter than both ramps together" {
     + `{"start_ms":6199,"length_ms":1000,"recording":"voix","file":"voix.wav",`
     + `"offset_ms":0,"curves":[]}]}`
     + "\n"
-  expect json_list.render(compiler.compile("{recordings}\n{script}")) == list
+  expect json_of(script) == list
 }
 
 test "a trim keeps the ramps of a voice that it removes" {
@@ -119,7 +112,6 @@ test "every layer that doesn't duck is voice, even at 0%, and no other is" {
 
 test "ducks in nested overlays multiply, and each repeat is the same" {
   script = """
-    recording bip = "bip.wav" 1s
     segment sujet = overlay \{
       sequence \{ silence for 2s, voix for 2s }
       tapis looped duck 50% down 1s up 1s
@@ -160,7 +152,6 @@ test "the gain jumps where an overlay repeats, but has a ramp if the voice loops
 
 test "a voice that loops for years isn't worked through" {
   script = """
-    recording bip = "bip.wav" 1s
     segment horloge = overlay \{
       sequence \{ bip, silence for 9s } looped
       tapis looped duck 40% down 1s up 2s
@@ -199,6 +190,5 @@ test "a duck with no voice, or outside an overlay's own braces, is rejected by n
     `show seul = overlay { voix duck 50% down 1s up 1s, tapis looped duck 25% down 1s up 1s }`,
     `show mal = overlay { voix, sequence { tapis duck 25% down 1s up 1s } }`,
   )
-  message = table_of(script) catch Problem(problem) { problem.message }
-  expect message.contains("`duck`")
+  expect verdict(script).contains("`duck`")
 }

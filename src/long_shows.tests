@@ -1,10 +1,5 @@
 // Short versions of the shows that the scripts in test/ run. Each list is one that the owner gave.
-import ./compiler
-import ./text_list
-
-const recordings = `recording v = "v.wav" 20s recording t = "t.wav" 15s recording j = "j.wav" 6s`
-
-fn table_of(script: Str) -> Text { text_list.render(compiler.compile("{recordings}\n{script}")) }
+import ./helpers { table_of }
 
 test "a bed of crossfaded tracks fits each link that it's put beneath" {
   script = """

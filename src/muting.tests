@@ -1,20 +1,5 @@
 // Whole scripts that mute. Each list that's written out in full is one that the owner gave.
-import ./compiler { Playout }
-import ./json_list
-import ./problem { Problem }
-import ./text_list
-
-const recordings = """
-  recording voix = "voix.wav" 20s
-  recording tapis = "tapis.flac" 15s
-  recording bip = "bip.wav" 1s
-  """
-
-fn compiled(script: Str, segment: Text? = none) -> Playout {
-  compiler.compile("{recordings}\n{script}", segment)
-}
-
-fn table_of(script: Str) -> Text { text_list.render(compiled(script)) }
+import ./helpers { json_of, table_of, verdict }
 
 test "a muted take is left out, and nothing moves up" {
   list = """
@@ -65,7 +50,7 @@ test "no volume brings a take back, and its neighbors keep their crossfades, how
     + `{"type":"volume","start_ms":32500,"length_ms":1000,"percent":1},`
     + `{"type":"volume","start_ms":32500,"length_ms":1000,"percent":1}]}]}`
     + "\n"
-  expect json_list.render(compiled(script)) == list
+  expect json_of(script) == list
 }
 
 test "a muted group leaves out all that's in it, when its segment is listed alone" {
@@ -74,7 +59,7 @@ test "a muted group leaves out all that's in it, when its segment is listed alon
     show tout = sequence \{ bip, muet }
     """
   list = `{"name":"muet","length_ms":17000,"excerpts":[]}` + "\n"
-  expect json_list.render(compiled(script, "muet")) == list
+  expect json_of(script, "muet") == list
 }
 
 test "if nothing is left, the list is that of a silence" {
@@ -101,7 +86,5 @@ test "a fade from silence stays, and the columns only fit the rows that are left
 
 test "what's muted is still checked" {
   script = `show faux = sequence { bip, voix to 21s volume 0% }`
-  message = table_of(script) catch Problem(problem) { problem.message }
-  expect table_of(script) fails Problem { .. }
-  expect message.contains("0:21.000")
+  expect verdict(script).contains("0:21.000")
 }

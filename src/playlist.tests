@@ -1,15 +1,6 @@
 import ./curves { Direction, Duck, Effect, Fade }
+import ./helpers { sequence, summarize, tape }
 import ./millis { Millis, max_millis }
-
-fn tape(name: Str, duration: Millis) -> Clip {
-  clips.whole(Recording { name, file: "{name}.wav", duration })
-}
-
-fn sequence(items: [Clip]) -> Clip {
-  var all = clips.Sequence()
-  for item in items { all.push(item) }
-  all.finish()
-}
 
 fn fade(direction: Direction, length: Millis) -> Effect {
   :fade(Fade { direction, shape: :linear, length })
@@ -19,13 +10,7 @@ fn curve(effect: Effect, start: Millis, offset: Millis, length: Millis) -> Curve
   Curve { effect, window: Window { start, offset, length } }
 }
 
-// Gives each entry as "START NAME OFFSET..END_OFFSET".
-fn summary(clip: Clip) -> List<Text> {
-  flatten(clip).map(entry => {
-    window = entry.window
-    "{window.start} {entry.source.name} {window.offset}..{window.end_offset()}"
-  })
-}
+fn summary(clip: Clip) -> List<Text> { summarize(flatten(clip)) }
 
 test "trims of trims add up" {
   expect summary(tape("a", 100).excerpt(10, 90).excerpt(5, 20)) == ["0 a 15..30"]

@@ -1,23 +1,13 @@
 import random
-import ./clips { Recording }
 import ./curves { Percent }
+import ./helpers { sequence, tape }
 import ./millis { hour, max_millis }
 import ./playlist
-
-fn tape(duration: Millis) -> Clip {
-  clips.whole(Recording { name: "a", file: "a.wav", duration })
-}
-
-fn sequence(items: [Clip]) -> Clip {
-  var all = clips.Sequence()
-  for item in items { all.push(item) }
-  all.finish()
-}
 
 fn span(start: Millis, end: Millis) -> Span { Span { start, end } }
 
 test "only the nearest voice outside the view is found, if it's within reach" {
-  voice = sequence([tape(5), clips.silence(5), tape(2), clips.silence(5), tape(5)])
+  voice = sequence([tape("a", 5), clips.silence(5), tape("a", 2), clips.silence(5), tape("a", 5)])
   expect spans(voice, span(8, 14), 3) == [span(10, 12)]
   expect spans(voice, span(8, 14), each(4, 100)) == [span(4, 5), span(10, 12), span(17, 18)]
   expect spans(voice, span(25, 30), 4) == [span(21, 22)]
@@ -25,13 +15,13 @@ test "only the nearest voice outside the view is found, if it's within reach" {
 
 test "a loop isn't worked through outside the view, nor anywhere if it's silent" {
   middle = max_millis / 2
-  expect spans(tape(1).looped(max_millis), span(middle, middle + 1), 100_000 * hour)
+  expect spans(tape("a", 1).looped(max_millis), span(middle, middle + 1), 100_000 * hour)
     == [span(middle - 1, middle), span(middle, middle + 1), span(middle + 1, middle + 2)]
   expect spans(clips.silence(1).looped(max_millis), span(middle / 2, middle), middle).is_empty()
 }
 
 test "a loop keeps its pauses, even if the longest time cuts its last repeat short" {
-  voice = sequence([clips.silence(5), tape(5)]).looped(max_millis)
+  voice = sequence([clips.silence(5), tape("a", 5)]).looped(max_millis)
   end = max_millis - 1
   expect spans(voice, span(end - 22, max_millis), 0)
     == [span(end - 22, end - 20), span(end - 15, end - 10), span(end - 5, end)]
@@ -39,7 +29,7 @@ test "a loop keeps its pauses, even if the longest time cuts its last repeat sho
 
 fn any_clip(edit rng: random.Rng, depth: Int, volume: Percent) -> Clip {
   if depth == 0 {
-    return if rng.chance(0.4) { tape(rng.below(4)) } else { clips.silence(rng.below(6)) }
+    return if rng.chance(0.4) { tape("a", rng.below(4)) } else { clips.silence(rng.below(6)) }
   }
 
   inner = any_clip(edit rng, depth - 1, volume)
