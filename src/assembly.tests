@@ -1,5 +1,5 @@
-import ./helpers { excerpts_of, verdict }
-import ./parser
+// Whole scripts that are accepted. Those that aren't are in rejections.tests.
+import ./helpers { excerpts_of, table_of }
 
 test "a segment can be an edit of segments that are defined later" {
   expect excerpts_of(`show main = pair from 90ms to 110ms segment pair = sequence { word chord }`)
@@ -9,34 +9,6 @@ test "a segment can be an edit of segments that are defined later" {
 test "what follows an overlay waits for its longest layer" {
   expect excerpts_of(`show main = sequence { overlay { chord, word from 10ms } chord }`)
     == "0 chord 0..40, 0 word 10..100, 90 chord 0..40"
-}
-
-test "a trim can't bring back what an earlier one removed" {
-  expect verdict("show main = word to 50ms to 51ms")
-    == ":1:26: can't cut at 0:00.051 in something that lasts 0:00.050"
-}
-
-test "an edit that doesn't fit is rejected, even in a segment that isn't played" {
-  expect verdict("segment a = word from 101ms show main = word")
-    == ":1:18: can't cut at 0:00.101 in something that lasts 0:00.100"
-  expect verdict("show main = word from 9ms to 8ms")
-    == ":1:18: this excerpt ends at 0:00.008, before it begins at 0:00.009"
-  expect verdict("show main = chord fade in 41ms")
-    == ":1:19: can't fade for 0:00.041 in something that lasts 0:00.040"
-}
-
-test "a name is defined once, and a file has one duration" {
-  expect verdict("show main = ward") == ":1:13: there's no recording or segment named `ward`"
-  expect verdict("segment main = word show main = word") == ":1:26: `main` is already defined"
-  expect excerpts_of(`recording main = "word.wav" 0.1s`, "main") == "0 main 0..100"
-  expect verdict(`recording main = "word.wav" 1s`)
-    == `:2:11: "word.wav" is already declared with another duration`
-}
-
-test "a segment can't contain itself" {
-  expect verdict("show main = main") == ":1:6: `main` contains itself: main -> main"
-  expect verdict("show main = a for 1ms segment a = main")
-    == ":1:6: `main` contains itself: main -> a -> main"
 }
 
 test "music loops beneath a voice until it ends" {
@@ -52,20 +24,6 @@ test "one flexible segment fits each place that it's used in" {
     show main = sequence \{ lit for 10ms, silence for 5ms, lit for 50ms }
     """
   expect excerpts_of(script) == "0 chord 0..10, 15 chord 0..40, 55 chord 0..10"
-  expect verdict(script.replace("50ms", "4ms"))
-    == ":1:28: can't fade for 0:00.005 in something that lasts 0:00.004 (as used on line 2)"
-}
-
-test "a flexible segment that isn't used is rejected just when no length could fit it" {
-  expect verdict("segment a = chord for 0s looped show main = word")
-    == ":1:26: can't loop something that lasts no time"
-
-  body = each(
-    "chord looped fade in 24h from 24h",
-    `sequence { word, crossfade 100ms, silence }`,
-    `overlay { word looped, chord looped }`,
-  )
-  expect excerpts_of("segment a = {body} show main = word") == "0 word 0..100"
 }
 
 test "a flexible segment that's used is only checked at the lengths that it's given" {
@@ -77,34 +35,11 @@ test "a sequence's flexible item takes what the others leave" {
   expect excerpts_of(`show main = overlay { word, sequence { silence chord } }`)
     == "0 word 0..100, 60 chord 0..40"
   expect excerpts_of(`show main = sequence { chord looped, word } for 100ms`) == "0 word 0..100"
-  expect verdict(`show main = sequence { chord looped, word } for 99ms`)
-    == ":1:13: this sequence has to fit in 0:00.099, but needs at least 0:00.100"
 }
 
-test "flexible parts can't take their lengths from each other" {
-  expect verdict(`show main = overlay { word looped, chord looped }`)
-    .starts_with(":1:13: the lengths of these layers depend only on each other")
-  expect verdict(`show main = sequence { silence, chord looped } for 1s`)
-    .starts_with(":1:13: the lengths of this sequence's flexible items depend only on each other")
-  expect excerpts_of(`show main = overlay { word looped, chord looped } for 5ms`)
-    == "0 word 0..5, 0 chord 0..5"
-}
-
-test "a loop needs an end, and something to repeat" {
-  expect verdict("show main = chord looped").starts_with(":1:19: nothing says when this ends")
-  expect verdict("show main = silence looped for 1s")
-    == ":1:21: can't loop something that has no length of its own"
-  expect verdict("show main = chord for 0s looped for 1s")
-    == ":1:26: can't loop something that lasts no time"
-}
-
-test "a crossfade overlaps its neighbors, and can't be longer than either" {
+test "a crossfade overlaps its neighbors" {
   expect excerpts_of(`show main = sequence { word crossfade 40ms chord crossfade 10ms word }`)
     == "0 word 0..100, 60 chord 0..40, 90 word 0..100"
-  expect verdict(`show main = sequence { word crossfade 41ms chord }`)
-    == ":1:39: can't fade for 0:00.041 in something that lasts 0:00.040"
-  expect verdict(`show main = sequence { chord crossfade 41ms word }`)
-    == ":1:40: can't fade for 0:00.041 in something that lasts 0:00.040"
 }
 
 test "a flexible item runs on beneath its crossfade" {
@@ -112,160 +47,32 @@ test "a flexible item runs on beneath its crossfade" {
     == "0 chord 0..30, 20 word 0..100"
 }
 
-test "a time can add and subtract lengths" {
-  expect excerpts_of("show main = word from length(word)-5ms") == "0 word 95..100"
-  expect excerpts_of("show main = word to 1ms - length(chord) + length(word)") == "0 word 0..61"
-}
-
-test "a time that can't be worked out is rejected" {
-  expect verdict("show main = word to 1ms - 2ms") == ":1:21: this time comes to less than zero"
-  expect verdict("show main = silence for 9007199254740991ms + 1ms")
-    == ":1:25: this is too long to count in exact milliseconds"
-  expect verdict("show main = word to length(a)")
-    == ":1:28: there's no recording or segment named `a`"
-  expect verdict("show main = word to length(a) segment a = silence")
-    == ":1:28: `a` has no length of its own"
-}
-
-test "a length past the longest time is rejected, wherever it's reached" {
-  all = "silence for 9007199254740991ms"
-  body = each(
-    "sequence \{ {all}, word }",
-    "sequence \{ {all}, crossfade 99ms, word }",
-    "sequence \{ {all}, word, silence } for 1s",
-    "overlay \{ {all}, silence from 1ms }",
-  )
-  expect verdict("show main = {body}").ends_with("too long to count in exact milliseconds")
-}
-
-test "a crossfade that's too long for its fixed neighbor is reported, even at the longest time" {
-  expect verdict(`show main = sequence { silence, crossfade 101ms, word } for 9007199254740991ms`)
-    == ":1:43: can't fade for 0:00.101 in something that lasts 0:00.100"
-}
-
-test "segments whose lengths depend on each other are rejected, even if they aren't played" {
+test "a bed of crossfaded tracks fits each link that it's put beneath" {
   script = """
-    segment a = chord looped for length(b)
-    segment b = word looped for length(a)
-    show main = {each("a", "b", "word")}
+    segment lit = sequence \{ j, crossfade 2s, t } looped fade out 1s
+    show s = sequence \{ overlay \{ v for 5s, lit }, overlay \{ v, lit }, overlay \{ v for 3s, lit } }
     """
-  expect verdict(script) == ":1:37: these lengths depend on each other: b -> a -> b"
-  expect verdict(`show main = overlay { word, chord looped for length(main) }`)
-    == ":1:53: these lengths depend on each other: main -> main"
-}
+  list = """
+    s lasts 0:28.000
+       START       END    OFFSET  SOURCE
+    0:00.000  0:05.000  0:00.000  v.wav
+    0:00.000  0:05.000  0:00.000  j.wav
+    0:04.000  0:05.000              × linear fade from 1 to 0
+    0:04.000  0:05.000              × linear fade from 1 to 1/2
+    0:04.000  0:05.000  0:00.000  t.wav
+    0:04.000  0:05.000              × linear fade from 1 to 0
+    0:04.000  0:05.000              × linear fade from 0 to 1/2
+    0:05.000  0:25.000  0:00.000  v.wav
+    0:05.000  0:11.000  0:00.000  j.wav
+    0:09.000  0:11.000              × linear fade from 1 to 0
+    0:09.000  0:24.000  0:00.000  t.wav
+    0:09.000  0:11.000              × linear fade from 0 to 1
+    0:24.000  0:25.000  0:00.000  j.wav
+    0:24.000  0:25.000              × linear fade from 1 to 0
+    0:25.000  0:28.000  0:00.000  v.wav
+    0:25.000  0:28.000  0:00.000  j.wav
+    0:27.000  0:28.000              × linear fade from 1 to 0
 
-test "flexible segments whose lengths depend on each other are rejected, even if they aren't used" {
-  script = """
-    segment a = sequence \{ chord looped, silence for length(b) }
-    segment b = sequence \{ word looped, silence for length(a) }
-    show main = word
     """
-  expect verdict(script).ends_with("has no length of its own")
-  expect verdict(`segment a = sequence { silence, chord looped } show main = word`)
-    .starts_with(":1:13: the lengths of this sequence's flexible items depend only on each other")
-  expect verdict(`segment a = overlay { word looped, chord looped } looped show main = word`)
-    == ":1:51: can't loop something that has no length of its own"
-}
-
-test "a length that cancels out still counts as deciding" {
-  expect verdict("show main = word from length(main) to length(main) + 5ms")
-    == ":1:30: these lengths depend on each other: main -> main"
-  expect excerpts_of("show main = word from length(main) for 5ms") == "0 word 5..10"
-}
-
-test "a part can use the length of its own segment, if it doesn't decide that length" {
-  expect excerpts_of(`show main = overlay { word, chord for length(main) - 5ms } for 20ms`)
-    == "0 word 0..20, 0 chord 0..15"
-  expect excerpts_of(
-    `show main = overlay { word, sequence { silence for length(main) - 5ms, chord looped } }`
-  ) == "0 word 0..100, 95 chord 0..5"
-}
-
-// Each place where a segment can use a length, and whether that decides its own. They all fit, and
-// last no more than a second, if NEXT does. So a cycle is the only mistake that they can make.
-const uses_of_a_length: List<(Text, Bool)> = [
-  (`chord looped for length(NEXT)`, true),
-  (`chord looped from 1ms to 1ms + length(NEXT)`, true),
-  (`chord looped from length(NEXT) to 1s`, true),
-  (`chord looped for 1s from length(NEXT)`, true),
-  (`silence for length(NEXT) from 0s fade in 0s volume 50%`, true),
-  (`overlay { word, silence, silence for length(NEXT) }`, true),
-  (`sequence { silence for 1s - length(NEXT) }`, true),
-  (`sequence { silence for 1s, crossfade length(NEXT), silence for 1s } from 1s`, true),
-  (`chord looped for 1s fade out length(NEXT)`, false),
-  (`sequence { word, silence for length(NEXT) } for 50ms`, false),
-  (`overlay { word, chord looped from length(NEXT) }`, false),
-  (`overlay { word, sequence { chord, silence for length(NEXT) } looped }`, false),
-]
-
-test "a ring of segments is rejected just when each one's length is decided by the next" {
-  size = each(1, 2, 3)
-  var ring = "", is_circular = true
-  for index in 0..size {
-    (body, decides) = each(uses_of_a_length)
-    ring += "segment s{index} = {body.replace("NEXT", "s{(index + 1) % size}")}\n"
-    is_circular = is_circular and decides
-  }
-
-  script = "{ring}show main = word"
-  if is_circular {
-    answer = verdict(script)
-    expect answer.contains("these lengths depend on each other") and answer.count("->") == size
-  } else {
-    expect excerpts_of(script) == "0 word 0..100"
-  }
-}
-
-test "a segment that's measured before it's built has its mistake reported" {
-  (body, expected) = each(
-    ("word from 9ms to 8ms", ":2:6: this excerpt ends at 0:00.008, before it begins at 0:00.009"),
-    ("word from 101ms", ":2:6: can't cut at 0:00.101 in something that lasts 0:00.100"),
-    (
-      `sequence { chord crossfade 41ms word }`,
-      ":2:28: can't fade for 0:00.041 in something that lasts 0:00.040",
-    ),
-    (
-      `sequence { word chord crossfade 1s word }`,
-      ":2:33: can't fade for 0:01.000 in something that lasts 0:00.040",
-    ),
-  )
-  expect verdict("show main = silence for length(a) segment a = overlay \{\n{body}, main }")
-    == expected
-}
-
-test "measuring a sequence and building it give the same length, or the same mistake" {
-  var items = "silence for {each(0, 2, 5)}ms"
-  for _ in 0..2 {
-    join = each(",", "crossfade 2ms", "crossfade 4ms", "crossfade 9ms")
-    items += " {join} silence for {each(0, 2, 5)}ms"
-  }
-
-  script = "segment a = sequence \{ {items} } show main = silence for length(a)"
-  catalog = Catalog(parser.parse(script).definitions)
-  :excerpt(_, trim) = catalog.definitions["main"].body.form else panic("not an excerpt")
-  var lengths = Lengths(catalog)
-  measured = "{lengths.evaluate(try trim.to)}" catch problem { "{problem}" }
-  built = "{assemble(catalog, "a").length}" catch problem { "{problem}" }
-  expect (items, measured) == (items, built)
-}
-
-test "a duck's times are at most an hour, even in a segment that isn't used" {
-  expect excerpts_of(`show main = overlay { word, chord duck 0% down 1h up 1h }`)
-    == "0 word 0..100, 0 chord 0..40"
-
-  times = each("down 1h + length(word) up 0s", "down 0s up 1:00:00.100")
-  expect verdict("segment a = overlay \{ silence, silence duck 0% {times} } show main = word")
-    .ends_with("a `duck` can take at most 1h to go down or up, and this takes 1:00:00.100")
-}
-
-test "a duck changes no length, so it can use that of its own segment" {
-  expect excerpts_of(`show main = overlay { chord looped, word duck 5% down length(main) up 0s }`)
-    == "0 chord 0..40, 0 word 0..100, 40 chord 0..40, 80 chord 0..20"
-}
-
-test "an overlay's layers can't all duck, even in a segment that isn't used" {
-  duck = "duck 25% down 1s up 2s"
-  layers = each("word {duck}", "word {duck} chord looped {duck}", "chord looped {duck}")
-  expect verdict("segment a = overlay \{ {layers} } show main = word")
-    == ":1:13: these layers all `duck`, so there's no voice for them to duck under"
+  expect table_of(script) == list
 }

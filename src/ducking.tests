@@ -1,5 +1,5 @@
 // Whole scripts that duck. Each list that's written out in full is one that the owner gave.
-import ./helpers { json_of, table_of, verdict }
+import ./helpers { json_of, table_of }
 
 test "music is full in the intro, low under the voice, and comes back up" {
   script = """
@@ -185,10 +185,34 @@ test "a flexible overlay knows of no voice past the length that it's given" {
   expect table_of("{script} show a = sujet for 6s for 5s").contains("fade from 1 to 0")
 }
 
-test "a duck with no voice, or outside an overlay's own braces, is rejected by name" {
-  script = each(
-    `show seul = overlay { voix duck 50% down 1s up 1s, tapis looped duck 25% down 1s up 1s }`,
-    `show mal = overlay { voix, sequence { tapis duck 25% down 1s up 1s } }`,
-  )
-  expect verdict(script).contains("`duck`")
+test "short cuts of a ducked show keep its ramps and its overlapping crossfades" {
+  script = """
+    segment all = overlay \{
+      sequence \{ silence for 4s, v, crossfade 6s, j, crossfade 6s, v, silence for 5s, j }
+      t looped duck 25% down 1s up 2s
+    }
+    show s = sequence \{ all from 39s for 3.5s, all from 23s for 2s, all from 3s for 500ms looped for 1s }
+    """
+  list = """
+    s lasts 0:06.500
+       START       END    OFFSET  SOURCE
+    0:00.000  0:03.500  0:09.000  t.wav
+    0:00.000  0:01.000              × linear fade from 5/8 to 1
+    0:03.000  0:03.500              × linear fade from 1 to 5/8
+    0:03.500  0:04.500  0:19.000  v.wav
+    0:03.500  0:04.500              × linear fade from 1/6 to 0
+    0:03.500  0:04.500  0:05.000  j.wav
+    0:03.500  0:04.500              × linear fade from 1/6 to 0
+    0:03.500  0:04.500              × linear fade from 5/6 to 1
+    0:03.500  0:05.500  0:05.000  v.wav
+    0:03.500  0:04.500              × linear fade from 5/6 to 1
+    0:03.500  0:05.500  0:08.000  t.wav
+    0:03.500  0:05.500              × volume 25%
+    0:05.500  0:06.000  0:03.000  t.wav
+    0:05.500  0:06.000              × linear fade from 1 to 5/8
+    0:06.000  0:06.500  0:03.000  t.wav
+    0:06.000  0:06.500              × linear fade from 1 to 5/8
+
+    """
+  expect table_of(script) == list
 }

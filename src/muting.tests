@@ -1,5 +1,5 @@
 // Whole scripts that mute. Each list that's written out in full is one that the owner gave.
-import ./helpers { json_of, table_of, verdict }
+import ./helpers { json_of, table_of }
 
 test "a muted take is left out, and nothing moves up" {
   list = """
@@ -84,7 +84,45 @@ test "a fade from silence stays, and the columns only fit the rows that are left
   expect table_of(script) == list
 }
 
-test "what's muted is still checked" {
-  script = `show faux = sequence { bip, voix to 21s volume 0% }`
-  expect verdict(script).contains("0:21.000")
+test "a muted loop keeps its pauses, and what's only ducked to 0% stays" {
+  script = """
+    show s = overlay \{
+      sequence \{ j for 1ms looped for 6s, silence for 3s } looped for 15s volume 0%
+      j looped duck 0% down 1s up 1s
+    }
+    """
+  list = """
+    s lasts 0:15.000
+       START       END    OFFSET  SOURCE
+    0:00.000  0:06.000  0:00.000  j.wav
+    0:00.000  0:06.000              × volume 0%
+    0:06.000  0:12.000  0:00.000  j.wav
+    0:06.000  0:07.000              × linear fade from 0 to 1
+    0:08.000  0:09.000              × linear fade from 1 to 0
+    0:09.000  0:12.000              × volume 0%
+    0:12.000  0:15.000  0:00.000  j.wav
+    0:12.000  0:15.000              × volume 0%
+
+    """
+  expect table_of(script) == list
+}
+
+test "the music makes room for a muted stand-in of 1,000 hours" {
+  script = """
+    recording m = "m.wav" 1001h
+    show s = overlay \{
+      sequence \{ silence for 3s, j for 1ms looped for 1000h volume 0% }
+      m duck 25% down 1s up 1s
+    }
+    """
+  list = """
+    s lasts 1001:00:00.000
+             START             END    OFFSET  SOURCE
+          0:00.000  1001:00:00.000  0:00.000  m.wav
+          0:02.000        0:03.000              × linear fade from 1 to 1/4
+          0:03.000  1000:00:03.000              × volume 25%
+    1000:00:03.000  1000:00:04.000              × linear fade from 1/4 to 1
+
+    """
+  expect table_of(script) == list
 }
