@@ -216,3 +216,17 @@ test "short cuts of a ducked show keep its ramps and its overlapping crossfades"
     """
   expect table_of(script) == list
 }
+
+test "a cut of an overlay finds its voice, whichever layers have ended" {
+  script = `show s = overlay { t, j, v duck 50% down 1s up 4s, j for 1s } from 14s to 17s`
+  list = """
+    s lasts 0:03.000
+       START       END    OFFSET  SOURCE
+    0:00.000  0:01.000  0:14.000  t.wav
+    0:00.000  0:03.000  0:14.000  v.wav
+    0:00.000  0:01.000              × volume 50%
+    0:01.000  0:03.000              × linear fade from 1/2 to 3/4
+
+    """
+  expect table_of(script) == list
+}

@@ -110,6 +110,24 @@ test "a segment can be listed alone" with scenarios {
   })
 }
 
+test "a file that was typed in French on Windows" with scenarios {
+  typed = "\u{feff}show matin = sequence \{ j, édito }  # le début\r\n"
+    + "segment édito = voix from 1,5s to 1:02.250 fade in 3s equal-power from 1s volume 80 %\r\n"
+    + "recording voix = \"voix/édito.wav\" 2min\r\n"
+    + "recording j = \"j.wav\" 6s\r\n"
+  stdout = """
+    édito lasts 0:59.750
+       START       END    OFFSET  SOURCE
+    0:00.000  0:59.750  0:02.500  voix/édito.wav
+    0:00.000  0:59.750              × volume 80%
+    0:00.000  0:02.000              × equal-power fade from 1/3 to 1
+
+    """
+  scenarios.run(main, autostart: false, files: [("matin.radio", typed)], () => {
+    expect run_command("--segment édito matin.radio") == CommandResult { stdout }
+  })
+}
+
 test "each way to be refused" with scenarios {
   with_tool(() => {
     expect run_command("bad") == refused(1, "bad:2:3: there's no recording or segment named `b`")

@@ -126,3 +126,23 @@ test "the music makes room for a muted stand-in of 1,000 hours" {
     """
   expect table_of(script) == list
 }
+
+test "a muted loop has no pauses if its layers fill each other's" {
+  script = """
+    segment relais = overlay \{ sequence \{ silence for 1s, j for 1s }, j for 1s }
+    show s = overlay \{
+      sequence \{ silence for 2s, relais looped from 500ms for 9s volume 0% }
+      t duck 25% down 1s up 2s
+    }
+    """
+  list = """
+    s lasts 0:15.000
+       START       END    OFFSET  SOURCE
+    0:00.000  0:15.000  0:00.000  t.wav
+    0:01.000  0:02.000              × linear fade from 1 to 1/4
+    0:02.000  0:11.000              × volume 25%
+    0:11.000  0:13.000              × linear fade from 1/4 to 1
+
+    """
+  expect table_of(script) == list
+}

@@ -12,6 +12,11 @@ test "a name is defined once, and a file has one duration" {
     == `:2:11: "word.wav" is already declared with another duration`
 }
 
+test "a file can't have two durations, even if one isn't played" {
+  expect verdict(`recording a = "a.wav" 20s recording autre = "a.wav" 21s show s = a`)
+    == `:1:37: "a.wav" is already declared with another duration`
+}
+
 test "a segment can't contain itself" {
   expect verdict("show main = main") == ":1:6: `main` contains itself: main -> main"
   expect verdict("show main = a for 1ms segment a = main")
@@ -44,6 +49,15 @@ test "a crossfade can't be longer than either neighbor" {
     == ":1:39: can't fade for 0:00.041 in something that lasts 0:00.040"
   expect verdict(`show main = sequence { chord crossfade 41ms word }`)
     == ":1:40: can't fade for 0:00.041 in something that lasts 0:00.040"
+}
+
+test "a flexible item that's too short is reported at the first crossfade that it can't hold" {
+  script = `show s = sequence { v, crossfade 2s, t looped, crossfade 4s, j }`
+  expect verdict("{script} for 21s")
+    == ":1:34: can't fade for 0:02.000 in something that lasts 0:01.000"
+  expect verdict("{script} for 23s")
+    == ":1:58: can't fade for 0:04.000 in something that lasts 0:03.000"
+  expect verdict("{script} for 24s") == "accepted"
 }
 
 test "a crossfade that's too long for its fixed neighbor is reported, even at the longest time" {
@@ -158,6 +172,12 @@ test "a sequence that fits at no length is told what prevents it" {
     ),
   )
   expect verdict("show s = sequence \{ v, {item} } for 10s") == mistake
+}
+
+test "a mistake in an inner sequence is reported, though the outer one has no room for it" {
+  expect verdict(
+    `segment lit = sequence { j to 7s, t looped } show s = sequence { v, lit } for 10s`
+  ) == ":1:28: can't cut at 0:07.000 in something that lasts 0:06.000 (as used on line 1)"
 }
 
 // Times and lengths
