@@ -112,7 +112,7 @@ test "a segment can be listed alone" with scenarios {
 
 test "a file that was typed in French on Windows" with scenarios {
   typed = "\u{feff}show matin = sequence \{ j, édito }  # le début\r\n"
-    + "segment édito = voix from 1,5s to 1:02.250 fade in 3s equal-power from 1s volume 80 %\r\n"
+    + "segment édito = voix from 1,5s to 1:02.250 fade in 3s equal-power from 1s volume 80\u{202f}%\r\n"
     + "recording voix = \"voix/édito.wav\" 2min\r\n"
     + "recording j = \"j.wav\" 6s\r\n"
   stdout = """
