@@ -1,18 +1,15 @@
 #!/bin/sh
-# Checks that the built program, $PROGRAM, spends little on what it doesn't list. Each limit on
-# processor time is many times what's needed, so that a slow machine still passes.
+# Checks that the built program lists long shows quickly, and spends little on what it doesn't list.
+# Each limit on processor time is many times what's needed, so that a slow machine still passes.
 set -eu
+. "$(dirname "$0")/helpers.sh"
 
-recordings='recording v = "v.wav" 20s recording t = "t.wav" 3min recording m = "m.wav" 1000h'
+compile_within() { (ulimit -c 0; ulimit -t "$1"; compile); }
 
-# Prints a line COUNT times.
-repeat() { seq "$1" | sed "s/.*/$2/"; }
-
-# Compiles the recordings and standard input within SECONDS, and saves the list in FILE.
+# list_within SECONDS FILE compiles standard input, and saves its list in the file.
 list_within() {
-  { echo "$recordings"; cat; } > script
-  (ulimit -c 0; ulimit -t "$1"; exec "$PROGRAM" script) > "$2" ||
-    { echo "there was no list within $1 s"; exit 1; }
+  expect_exit 0 compile_within "$1"
+  [ "$2" = out ] || mv out "$2"
 }
 
 tracks=$(repeat 1999 't crossfade 2s'; echo t)
@@ -32,7 +29,7 @@ cmp expected out
 # These beds are muted, so all that they cost is being assembled.
 { echo 'segment lit = silence'; links_over_lit; } | list_within 2 voices
 
-layers=$(repeat 2000 't fade in 1s fade out 1s volume 50%')
+layers=$(repeat 2000 't fade in 1s fade out 1s volume 50%%')
 edits=$(repeat 2000 'from 1ms')
 
 # Puts each kind of long fixed part between BEFORE and AFTER, in a flexible segment.
@@ -118,3 +115,75 @@ echo 'and so do 33 loops inside each other, each of which starts partway through
   echo "for 1000h $under }"
 } | list_within 1 out
 cmp expected out
+
+echo 'three weeks of voices over music, crossfaded'
+{
+  echo 'segment lit = tapis looped volume 25% fade in 2s fade out 3s'
+  repeat 20000 'segment s%d = overlay { voix, lit }'
+  echo 'show all = sequence { voix'
+  repeat 20000 'crossfade 1s s%d'
+  echo '}'
+} | list_within 10 out
+expect_excerpts 100001
+
+echo 'one minute from the end of a billion excerpts'
+{
+  echo 'segment s0 = tapis'
+  repeat 30 'segment s%d = sequence { s%d, s%d }'
+  echo 'show all = s30 from length(s30) - 1min'
+} | list_within 10 out
+expect_excerpts 2
+
+echo 'a day of 10,000 links over one ducked loop'
+{
+  echo 'show all = overlay { sequence {'
+  repeat 10000 'silence for 2s, voix for 4s, silence for 2640ms'
+  echo '} tapis for 1080ms looped duck 25% down 920ms up 1560ms }'
+} | list_within 10 out
+expect_excerpts 90000
+# Each link lasts 8 repeats. It falls during one of them, is low in five, and rises during two.
+expect_curves 10000 'linear fade from 1 to'
+expect_curves 50000 'volume 25%'
+expect_curves 30000 'linear fade'
+
+echo 'many glimpses of a ducked loop, each with hours of a busy voice trimmed away on both sides'
+{
+  echo 'segment years = overlay { voix for 1ms looped, tapis looped duck 25% down 1h up 1h }'
+  echo 'show all = years for 100000h from 50000h for 1ms looped for 10s'
+} | list_within 10 out
+expect_excerpts 20000
+expect_curves 10000 'volume 25%'
+
+echo 'a duck under a voice that is silent for years'
+{
+  echo 'recording long = "long.wav" 100000h'
+  echo 'show all = overlay { silence for 1ms looped, long duck 0% down 1h up 1h } from 50000h'
+} | list_within 10 out
+expect_excerpts 1
+expect_curves 0 ''
+
+echo 'a duck under the end of a billion excerpts'
+{
+  echo 'segment s0 = voix for 1ms'
+  repeat 30 'segment s%d = sequence { s%d, s%d }'
+  echo 'show all = overlay { s30, tapis looped duck 0% down 1h up 1h } from length(s30) - 1ms'
+} | list_within 10 out
+expect_excerpts 2
+expect_curves 1 'volume 0%'
+
+echo 'a day of 10,000 muted stand-ins over one ducked recording'
+{
+  echo 'recording long = "long.wav" 24h show all = overlay { sequence {'
+  repeat 10000 'silence for 2s, voix for 100ms looped for 4s volume 0%%, silence for 2640ms'
+  echo '} long duck 25% down 1s up 2s }'
+} | list_within 10 out
+expect_excerpts 1
+expect_curves 10000 'volume 25%'
+
+echo 'a billion muted excerpts, and a muted millisecond that loops for years'
+{
+  echo 'segment s0 = tapis'
+  repeat 30 'segment s%d = sequence { s%d, s%d }'
+  echo 'show all = sequence { s30 volume 0%, voix for 1ms volume 0% looped for 100000h, voix }'
+} | list_within 10 out
+expect_excerpts 1
