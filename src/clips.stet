@@ -4,6 +4,7 @@ import ./curves { Direction, Duck, Effect, Fade, Shape }
 import ./meaning { Gain, Sound, duck_gain, gain_of, heard, heard_in_mix, is_on }
 import ./millis { Millis, max_millis }
 import ./misfit { Misfit }
+import ./mix { Mix, Part, are_in_order }
 
 pub data Recording { name: Text, file: Text, duration: Millis }
 
@@ -16,8 +17,7 @@ pub type Clip { pub readonly length: Millis, pub readonly content: Content }
     :shaped(inner, effect) => @length == inner.length
       and if effect is :fade(fade) { fade.length <= @length }
     :ducked(layer, _, _) => @length == layer.length
-    :mix(parts, is_ordered) => (every part in parts.value { part.at + part.clip.length <= @length })
-      and if is_ordered { are_in_order(parts.value) }
+    :mix(mix) => every part in mix.parts { part.at + part.clip.length <= @length }
   }
 
 pub type Content =
@@ -26,38 +26,7 @@ pub type Content =
   | looped(Frozen<Clip>)
   | shaped(Frozen<Clip>, Effect)
   | ducked(Frozen<Clip>, Duck, voice: Frozen<Clip>)  // The voice isn't played here.
-  // A sequence, an overlay or, with no parts, a silence.
-  | mix(Frozen<List<Part>>, is_ordered: Bool)
-
-pub data Part { at: Millis, clip: Clip }
-
-// Whether each part starts and ends no earlier than those before it, as a sequence's items do.
-pub spec fn are_in_order(parts: [Part]) -> Bool {
-  every later in 0..parts.size {
-    every earlier in 0..later {
-      parts[earlier].at <= parts[later].at and parts[earlier].end() <= parts[later].end()
-    }
-  }
-}
-
-pub fn Part.end(self) -> Int { @at + @clip.length }
-
-// Returns the range of a mix's parts that may play between two offsets, so that a short cut of a
-// long sequence doesn't look at the rest.
-pub inline fn parts_between(parts: [Part], is_ordered: Bool, from: Int, to: Int) -> (Size, Size) {
-  proved require if is_ordered { are_in_order(parts) }
-  claim result.0 <= result.1 <= parts.size
-  claim every index, part in parts {
-    result.0 <= index < result.1 or part.end() <= from or to <= part.at
-  }
-
-  // Most mixes are played whole, and a search would only slow those down.
-  is_cut = not parts.is_empty() and (parts[0].end() <= from or to <= parts[parts.size - 1].at)
-  if not (is_ordered and is_cut) { return (0, parts.size) }
-
-  high = parts.partition_point(part => part.at < to)
-  (parts[..high].partition_point(part => part.end() <= from), high)
-}
+  | mix(Frozen<Mix>)
 
 pub fn whole(take recording: Recording) -> Clip {
   claim result.length == old recording.duration
@@ -72,7 +41,7 @@ pub fn silence(length: Millis) -> Clip {
   claim result.length == length
   claim every at: Int { heard(result, at, []).is_empty() }
 
-  Clip { length, content: :mix(Frozen.of(List<Part>()), true) }
+  Clip { length, content: :mix(Frozen.of(Mix([]))) }
 }
 
 pub fn Clip.excerpt(take self, from: Millis, to: Millis) -> Clip {
@@ -163,7 +132,7 @@ pub fn overlay(layers: [Clip]) -> Clip {
     layers_are_heard_together(parts, layers, at)
   }
 
-  mix(parts)
+  mixed(parts)
 }
 
 proof fn layers_are_heard_together(parts: [Part], layers: [Clip], at: Int) {
@@ -267,9 +236,9 @@ pub fn Sequence.finish(take self) -> Clip {
   }
 
   // So a cut can always search it.
-  claim if succeeds { result.content is :mix(_, true) }
+  claim if succeeds { result.content is :mix(mix) and are_in_order(mix.parts) }
 
-  mix(@parts)
+  mixed(@parts)
 }
 
 // A sequence with a gap in place of one item. Filling the gap takes the same time and memory
@@ -291,9 +260,9 @@ pub fn Sequence.frame_around(self, index: Size) -> Frame {
   }
 
   Frame {
-    before: mix(@parts[..index]),
+    before: mixed(@parts[..index]),
     gap: @parts[index],
-    after: mix(@parts[index + 1..]),
+    after: mixed(@parts[index + 1..]),
     length: @end,
   }
 }
@@ -319,25 +288,22 @@ pub fn Frame.filled(self, take clip: Clip) -> Clip {
   }
 
   delay = clip.length - @gap.clip.length
-  mix([Part { at: 0, clip: @before }, Part { at: @gap.at, clip }, Part { at: delay, clip: @after }])
+  mixed([
+    Part { at: 0, clip: @before },
+    Part { at: @gap.at, clip },
+    Part { at: delay, clip: @after },
+  ])
 }
 
-fn mix(take parts: List<Part>) -> Clip {
-  var length: Millis = 0, start: Millis = 0, is_ordered = true
-  for index, part in parts {
-    invariant is_ordered == are_in_order(parts[..index])
-    invariant start == if index > 0 { parts[index - 1].at } else { 0 }
-    invariant if is_ordered {
-      length == if index > 0 { parts[index - 1].end() } else { 0 }
-    }
-
-    end = end_of(part.at, part.clip.length)
-    is_ordered = is_ordered and start <= part.at and length <= end
-    start = part.at
-    length = max(length, end)
+// Plays each part at its time, and lasts until the last has ended.
+fn mixed(take parts: List<Part>) -> Clip {
+  claim if succeeds {
+    every time: Int { heard(result, time, []) == heard_in_mix(old parts, time, []) }
   }
 
-  Clip { length, content: :mix(Frozen.of(parts), is_ordered) }
+  var length: Millis = 0
+  for part in parts { length = max(length, end_of(part.at, part.clip.length)) }
+  Clip { length, content: :mix(Frozen.of(Mix(parts))) }
 }
 
 pub fn end_of(start: Millis, length: Millis) -> Millis {

@@ -2,8 +2,9 @@
 // proved against, so it shares none of that code.
 part proofs/meaning
 
-import ./clips { Clip, Part, Recording }
+import ./clips { Clip, Recording }
 import ./curves { Duck, Effect, Fade }
+import ./mix { Part }
 
 // An effect that applies, and how far into it we are.
 pub spec data Gain { effect: Effect, offset: Int }
@@ -23,7 +24,7 @@ pub spec fn heard(clip: Clip, offset: Int, gains: [Gain]) -> [Sound] {
       heard(inner.value, offset, gains + gain_of(effect, offset, clip.length))
     :ducked(layer, duck, voice) =>
       heard(layer.value, offset, gains + duck_gain(duck, voice.value, offset))
-    :mix(parts, _) => heard_in_mix(parts.value, offset, gains)
+    :mix(mix) => heard_in_mix(mix.parts, offset, gains)
   }
 }
 
@@ -45,7 +46,7 @@ pub spec fn unmuted(clip: Clip, offset: Int, gains: [Gain]) -> [Sound] {
       unmuted(inner.value, offset, gains + gain_of(effect, offset, clip.length))
     :ducked(layer, duck, voice) =>
       unmuted(layer.value, offset, gains + duck_gain(duck, voice.value, offset))
-    :mix(parts, _) => unmuted_in_mix(parts.value, offset, gains)
+    :mix(mix) => unmuted_in_mix(mix.parts, offset, gains)
   }
 }
 
@@ -91,7 +92,7 @@ pub spec fn is_on(clip: Clip, offset: Int) -> Bool {
     :excerpt(source, from) => is_on(source.value, from + offset)
     :looped(body) => is_on(body.value, offset % body.length)
     :shaped(inner, _) | :ducked(inner, _, _) => is_on(inner.value, offset)
-    :mix(parts, _) => any part in parts.value { is_on(part.clip, offset - part.at) }
+    :mix(mix) => any part in mix.parts { is_on(part.clip, offset - part.at) }
   }
 }
 

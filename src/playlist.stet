@@ -1,9 +1,10 @@
 // Flattens a clip, by pushing each of its trims and fades down to the recordings.
-import ./clips { Clip, Part, Recording }
+import ./clips { Clip, Recording }
 import ./curves { Curve }
 import ./ducking
 import ./envelope { Envelope, gains_at }
 import ./meaning { Gain, Sound, heard, keeps_if_audible, unmuted, unmuted_in_mix }
+import ./mix { Part }
 import ./window { Window }
 
 // One line of the playout list. Its volume is the product of its curves, the outermost of which is
@@ -110,19 +111,19 @@ fn add_entries(edit entries: List<Entry>, clip: Clip, window: Window, outer: [En
       all.push(ducking.envelope_of(duck, voice.value, window))
       add_entries(edit entries, layer.value, window, all)
     }
-    :mix(parts, is_ordered) => {
-      (low, high) = clips.parts_between(parts.value, is_ordered, window.offset, window.end_offset())
+    :mix(mix) => {
+      (low, high) = mix.range_between(window.offset, window.end_offset())
       prove every time: Int {
         if window.is_on_air(time) {
           shown(clip, window, outer, time) == unmuted_in_mix(
-            parts.value[low..high],
+            mix.parts[low..high],
             window.offset_at(time),
             gains_under(outer, time),
           )
         }
       } by {
         meaning.only_playing_parts_count(
-          parts.value,
+          mix.parts,
           low,
           high,
           window.offset_at(time),
@@ -130,7 +131,7 @@ fn add_entries(edit entries: List<Entry>, clip: Clip, window: Window, outer: [En
         )
       }
 
-      add_parts(edit entries, parts.value[low..high], window, outer)
+      add_parts(edit entries, mix.parts[low..high], window, outer)
     }
   }
 }

@@ -78,9 +78,9 @@ fn add_spans(edit found: List<Span>, clip: Clip, window: Window) {
     :excerpt(source, from) => add_spans(edit found, source.value, window.onto_source(from))
     :looped(body) => add_repeated_spans(edit found, body.value, window)
     :shaped(inner, _) | :ducked(inner, _, _) => add_spans(edit found, inner.value, window)
-    :mix(parts, is_ordered) => {
-      (low, high) = clips.parts_between(parts.value, is_ordered, window.offset, window.end_offset())
-      for part in parts.value[low..high] {
+    :mix(mix) => {
+      (low, high) = mix.range_between(window.offset, window.end_offset())
+      for part in mix.parts[low..high] {
         if window.onto_part(part.at, part.clip.length) is some(visible) {
           add_spans(edit found, part.clip, visible)
         }
@@ -172,11 +172,13 @@ fn first_on(clip: Clip, from: Int, to: Int) -> Int? {
       (try first_on(source.value, start + skipped, end + skipped)) - skipped
     :looped(body) => first_on_in_loop(body.value, start, end)
     :shaped(inner, _) | :ducked(inner, _, _) => first_on(inner.value, start, end)
-    :mix(parts, is_ordered) => {
-      (low, high) = clips.parts_between(parts.value, is_ordered, start, end)
+    :mix(mix) => {
+      (low, high) = mix.range_between(start, end)
       var first: Int? = none
-      for part in parts.value[low..high] {
-        if is_ordered and part.at >= (first else end) { break }
+      for index in low..high {
+        if mix.later_parts_start_from(index, first else end) { break }
+
+        part = mix.parts[index]
         if first_on(part.clip, start - part.at, (first else end) - part.at) is some(at) {
           first = part.at + at
         }
@@ -216,17 +218,22 @@ fn last_on(clip: Clip, from: Int, to: Int) -> Int? {
       (try last_on(source.value, start + skipped, end + skipped)) - skipped
     :looped(body) => last_on_in_loop(body.value, start, end)
     :shaped(inner, _) | :ducked(inner, _, _) => last_on(inner.value, start, end)
-    :mix(parts, is_ordered) => {
-      (low, high) = clips.parts_between(parts.value, is_ordered, start, end)
+    :mix(mix) => {
+      (low, high) = mix.range_between(start, end)
       var last: Int? = none
       for index in reverse low..high {
-        invariant every done in index..parts.size {
-          is_off(parts[done].clip, (last else start - 1) + 1 - parts[done].at, end - parts[done].at)
+        invariant every done in index..mix.parts.size {
+          is_off(
+            mix.parts[done].clip,
+            (last else start - 1) + 1 - mix.parts[done].at,
+            end - mix.parts[done].at,
+          )
         }
 
-        part = parts[index]
         after = if last is some(at) { at + 1 } else { start }
-        if is_ordered and part.end() <= after { break }
+        if mix.earlier_parts_end_by(index, after) { break }
+
+        part = mix.parts[index]
         if last_on(part.clip, after - part.at, end - part.at) is some(at) { last = part.at + at }
       }
 

@@ -15,7 +15,7 @@ pub proof fn on_means_heard(clip: Clip, offset: Int, gains: [Gain]) {
       on_means_heard(inner.value, offset, gains + gain_of(effect, offset, clip.length))
     :ducked(layer, duck, voice) =>
       on_means_heard(layer.value, offset, gains + duck_gain(duck, voice.value, offset))
-    :mix(parts, _) => on_means_heard_in_mix(parts.value, offset, gains)
+    :mix(mix) => on_means_heard_in_mix(mix.parts, offset, gains)
   }
 }
 
@@ -83,7 +83,7 @@ pub proof fn outer_gains_only_multiply(clip: Clip, offset: Int, outer: [Gain], g
       outer,
       gains + duck_gain(duck, voice.value, offset),
     )
-    :mix(parts, _) => outer_gains_reach_each_part(parts.value, offset, outer, gains)
+    :mix(mix) => outer_gains_reach_each_part(mix.parts, offset, outer, gains)
   }
 }
 
@@ -114,7 +114,7 @@ pub proof fn gains_mute_nothing(clip: Clip, offset: Int, a: [Gain], b: [Gain]) {
       gain = duck_gain(duck, voice.value, offset)
       gains_mute_nothing(layer.value, offset, a + gain, b + gain)
     }
-    :mix(parts, _) => gains_mute_no_part(parts.value, offset, a, b)
+    :mix(mix) => gains_mute_no_part(mix.parts, offset, a, b)
   }
 }
 
@@ -149,7 +149,7 @@ pub proof fn muting_loses_nothing_audible(clip: Clip, offset: Int, gains: [Gain]
       gain = duck_gain(duck, voice.value, offset)
       muting_loses_nothing_audible(layer.value, offset, gains + gain, sound)
     }
-    :mix(parts, _) => muting_loses_no_audible_part(parts.value, offset, gains, sound)
+    :mix(mix) => muting_loses_no_audible_part(mix.parts, offset, gains, sound)
   }
 }
 
