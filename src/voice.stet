@@ -89,58 +89,101 @@ fn add_spans(edit found: List<Span>, clip: Clip, window: Window) {
   }
 }
 
-fn add_repeated_spans(edit found: List<Span>, body: Clip, window: Window) {
-  proved require body.length > 0
-  claim starts_with(found, old found)
-  claim every time: Int {
-    covers_after(found, (old found).size, time)
+// Whether the spans after the earlier ones cover just what the window shows of a loop of `body`.
+spec fn adds_repeats(all: [Span], earlier: [Span], body: Clip, window: Window) -> Bool {
+  require body.length > 0
+
+  starts_with(all, earlier) and every time: Int {
+    covers_after(all, earlier.size, time)
       == (window.is_on_air(time) and is_on(body, window.offset_at(time) % body.length))
   }
+}
 
-  // If one whole repeat is all silence or all voice, so are the rest, and there may be billions.
-  sample = window.offset.ceil_div(body.length)
-  is_sampled = window.length > body.length and (sample + 1) * body.length <= window.end_offset()
-  if is_sampled {
-    whole = Window {
-      start: window.start + sample * body.length - window.offset,
-      offset: 0,
-      length: body.length,
-    }
+// If one whole repeat is all silence or all voice, so are the rest, and there may be billions.
+fn add_repeated_spans(edit found: List<Span>, body: Clip, window: Window) {
+  proved require body.length > 0
+  claim adds_repeats(found, old found, body, window)
 
-    count = found.size
-    add_spans(edit found, body, whole)
-    prove every offset in 0..body.length {
-      is_on(body, offset) == covers_after(found, count, whole.start + offset)
-    }
+  first = window.offset.round_up(body.length)
+  next = first + body.length
+  if next > window.end_offset() { return add_each_repeat(edit found, body, window) }
 
-    if found.size == count { return }
-
-    found[count..].sort_by_int(span => span.start)
-
-    if first_pause(found[count..], whole.start) >= whole.end() {
-      prove every offset in 0..body.length { is_on(body, offset) } by {
-        prove covers(found[count..], whole.start + offset)
+  match take whole_repeat(body, window.start + first - window.offset) {
+    :silent => {}
+    :unbroken => found.push(Span { start: window.start, end: window.end() })
+    :with_pauses(listed) => {
+      // Listing that repeat again would double the work at each level of loops inside loops, and
+      // copying it may double the memory.
+      if found.is_empty() { found = listed } else { found.append(listed) }
+      if window.onto_part(0, first) is some(before) { add_each_repeat(edit found, body, before) }
+      if window.onto_part(next, window.length) is some(after) {
+        add_each_repeat(edit found, body, after)
       }
-
-      found.truncate(count)
-      found.push(Span { start: window.start, end: window.end() })
-      return
     }
   }
+}
+
+fn add_each_repeat(edit found: List<Span>, body: Clip, window: Window) {
+  proved require body.length > 0
+  claim adds_repeats(found, old found, body, window)
 
   for repeat in window.offset / body.length..window.end_offset().ceil_div(body.length) {
     invariant every time: Int {
       covers_after(found, (old found).size, time)
         == (window.is_on_air(time)
-          and (window.offset_at(time) < repeat * body.length
-            or (is_sampled and 0 <= window.offset_at(time) - sample * body.length < body.length))
+          and window.offset_at(time) < repeat * body.length
           and is_on(body, window.offset_at(time) % body.length))
     }
 
-    if is_sampled and repeat == sample { continue }
     if window.onto_part(repeat * body.length, body.length) is some(visible) {
       add_spans(edit found, body, visible)
     }
+  }
+}
+
+type Repeat = silent | unbroken | with_pauses(List<Span>)
+
+// Finds out whether a loop has pauses, from the repeat that begins at the time `start`.
+fn whole_repeat(body: Clip, start: Millis) -> Repeat {
+  proved require body.length > 0
+  claim match result {
+    :silent => is_off(body, 0, body.length)
+    :unbroken => every offset in 0..body.length { is_on(body, offset) }
+    :with_pauses(listed) => every time: Int { covers(listed, time) == is_on(body, time - start) }
+  }
+
+  if is_one_excerpt(body) { return :unbroken }
+
+  var found = List<Span>()
+  add_spans(edit found, body, Window { start, offset: 0, length: body.length })
+  prove every offset in 0..body.length {
+    is_on(body, offset) == covers_after(found, 0, start + offset)
+  }
+
+  if found.is_empty() { return :silent }
+
+  spec unsorted = found
+  found.sort_by_int(span => span.start)
+  prove every time: Int { covers(found, time) == covers_after(unsorted, 0, time) }
+  if first_pause(found, start) < start + body.length { return :with_pauses(found) }
+
+  prove every offset in 0..body.length { is_on(body, offset) } by {
+    prove covers(found, start + offset)
+  }
+
+  :unbroken
+}
+
+// That's what most loops repeat, and it needs no list to see that it has no pause.
+fn is_one_excerpt(clip: Clip) -> Bool {
+  claim if result {
+    every offset in 0..clip.length { is_on(clip, offset) }
+  }
+
+  match clip.content {
+    :recording(_) => true
+    :excerpt(inner, _) | :shaped(inner, _) | :ducked(inner, _, _) => is_one_excerpt(inner.value)
+    :looped(_) | :mix(_) => false
   }
 }
 

@@ -116,6 +116,13 @@ echo 'and so do 33 loops inside each other, each of which starts partway through
 } | list_within 1 out
 cmp expected out
 
+echo "the work doesn't double at each of 100 loops with pauses, inside each other"
+{
+  echo 'show s = overlay { sequence { v for 1ms, silence for 1min }'
+  repeat 100 'looped for 2min + %dms'; echo "$under }"
+} | list_within 1 out
+expect_curves 3 'volume 25%'
+
 echo 'three weeks of voices over music, crossfaded'
 {
   echo 'segment lit = tapis looped volume 25% fade in 2s fade out 3s'
