@@ -2,7 +2,7 @@
 // come up from the recordings, and go down to loops and silences as the room that they have to
 // fill.
 import ./catalog { Catalog }
-import ./clips { Clip, Crossfade, Frame, Sequence }
+import ./clips { Clip }
 import ./curves { Direction, Duck, DuckTime, Effect, Fade }
 import ./lengths { Lengths }
 import ./meaning { is_on }
@@ -11,6 +11,7 @@ import ./problem { Problem }
 import ./syntax { Expression, Item, Layer, Layers, Ramp, Time, Trim }
 import ./misfit { Misfit }
 import ./timing { Timing }
+import ./sequences
 
 // A flexible segment has a clip for each length that it's used at. Those share its fixed parts,
 // which are kept by where their `looped` or `sequence` is in the script.
@@ -29,7 +30,7 @@ type Assembler {
   claim every _, outline in @outlines { @catalog.timing().is_flexible(outline.flexible) }
 
 // The fixed items of a flexible sequence, and the other one with its index.
-data Outline { frame: Frame, flexible: Frozen<Expression>, index: Size }
+data Outline { frame: sequences.Frame, flexible: Frozen<Expression>, index: Size }
 
 // Returns the clip of this name. All the definitions are checked, even those that it doesn't use.
 pub fn assemble(catalog: Catalog, wanted: Str) -> Clip {
@@ -289,7 +290,7 @@ fn Assembler.fixed_sequence(edit self, items: [Item]) -> Clip {
   claim if succeeds { timing.lasts(whole, result.length) }
 
   fixed = @fixed_items(items)
-  var sequence = Sequence()
+  var sequence = sequences.Sequence()
   for index, item in items {
     invariant sequence.end
       == items[..index].sum(done => timing.length(done.expression) - timing.overlap(done))
@@ -335,7 +336,7 @@ fn Assembler.outline(edit self, at: Size, items: [Item]) -> Outline {
     gap = max(gap, @lengths.evaluate(ramp.length))
   }
 
-  var sequence = Sequence()
+  var sequence = sequences.Sequence()
   for index, item in items {
     @add_item(edit sequence, item, fixed[index] else clips.silence(gap))
   }
@@ -401,13 +402,13 @@ fn Assembler.fixed_items(edit self, items: [Item]) -> List<Clip?> {
   fixed
 }
 
-fn Assembler.add_item(edit self, edit sequence: Sequence, item: Item, take clip: Clip) {
+fn Assembler.add_item(edit self, edit sequence: sequences.Sequence, item: Item, take clip: Clip) {
   claim if succeeds {
     sequence.end == old sequence.end + old clip.length - @catalog.timing().overlap(item)
   }
 
   ramp = item.crossfade else return sequence.push(clip)
-  crossfade = Crossfade { length: @lengths.evaluate(ramp.length), shape: ramp.shape }
+  crossfade = sequences.Crossfade { length: @lengths.evaluate(ramp.length), shape: ramp.shape }
   sequence.crossfade_to(clip, crossfade) catch misfit { fail misfit.problem(ramp.length.at) }
 }
 

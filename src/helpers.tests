@@ -6,6 +6,7 @@ import ./millis { Millis }
 import ./playlist { Entry }
 import ./problem { Problem }
 import ./text_list
+import ./sequences
 
 // Any script can play these. The first two keep times short, and the others are those of the lists
 // that the owner gave.
@@ -59,7 +60,7 @@ pub fn tape(name: Str, duration: Millis) -> Clip {
 }
 
 pub fn sequence(items: [Clip]) -> Clip {
-  var all = clips.Sequence()
+  var all = sequences.Sequence()
   for item in items { all.push(item) }
   all.finish()
 }

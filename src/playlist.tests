@@ -1,6 +1,7 @@
 import ./curves { Direction, Duck, Effect, Fade }
 import ./helpers { sequence, summarize, tape }
 import ./millis { Millis, max_millis }
+import ./sequences
 
 fn fade(direction: Direction, length: Millis) -> Effect {
   :fade(Fade { direction, shape: :linear, length })
@@ -75,9 +76,9 @@ test "a muted item is left out of every repeat, and keeps its time" {
 }
 
 test "trimming through a crossfade keeps both of its halves in step" {
-  var pair = clips.Sequence()
+  var pair = sequences.Sequence()
   pair.push(tape("a", 10))
-  pair.crossfade_to(tape("b", 10), clips.Crossfade { length: 4, shape: :linear })
+  pair.crossfade_to(tape("b", 10), sequences.Crossfade { length: 4, shape: :linear })
   trimmed = pair.finish().excerpt(7, 16)
   expect summary(trimmed) == ["0 a 7..10", "0 b 1..10"]
   expect flatten(trimmed)[0].curves == [curve(fade(:falling, 4), 0, 1, 3)]
