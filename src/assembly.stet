@@ -10,19 +10,19 @@ import ./lengths { Lengths }
 import ./meaning { is_on }
 import ./millis { Millis, max_millis }
 import ./problem { Problem }
-import ./syntax { Expression, Item, Layer, Layers, Ramp, Time, Trim }
+import ./syntax { Expression, ExpressionId, Form, Item, Layer, Layers, Ramp, Time, Trim }
 import ./misfit { Misfit }
 import ./timing { Timing }
 import ./sequences
 
 // A flexible segment has a clip for each length that it's used at. Those share its fixed parts,
-// which are kept by where their `looped` or `sequence` is in the script.
+// which are kept by the id of their `looped` or `sequence`.
 type Assembler {
   catalog: read Catalog,
   lengths: Lengths,
   built: Map<(Text, Millis?), Clip> = Map(),
-  loop_bodies: Map<Size, Clip> = Map(),
-  outlines: Map<Size, Outline> = Map(),
+  loop_bodies: Map<ExpressionId, Clip> = Map(),
+  outlines: Map<ExpressionId, Outline> = Map(),
   least_rooms: Map<Text, Millis> = Map(),
 }
   claim identical(@lengths.catalog, @catalog)
@@ -93,13 +93,13 @@ fn Assembler.build_form(edit self, expression: Expression, room: Millis?) -> Cli
     }
     :silence => clips.silence(room else fail Misfit.endless)
     :sequence(items) => if room is some(length) {
-      @flexible_sequence(expression.at, items, length)
+      @flexible_sequence(expression.id, items, length)
     } else {
       @fixed_sequence(items)
     }
     :overlay(layers) => @overlay(layers, room)
     :excerpt(inner, trim) => @excerpt(inner, trim, room)
-    :looped(body) => @loop_body(expression.at, body).looped(room else fail Misfit.endless)
+    :looped(body) => @loop_body(expression.id, body).looped(room else fail Misfit.endless)
     :fade(inner, direction, ramp) => {
       fade = @fade(direction, ramp)
       @build(inner, room).shaped(fade)
@@ -122,12 +122,12 @@ fn Assembler.named(edit self, name: Str, room: Millis?) -> Clip {
   clip
 }
 
-fn Assembler.loop_body(edit self, at: Size, body: Expression) -> Clip {
-  if @loop_bodies.get(at) is some(earlier) { return earlier }
+fn Assembler.loop_body(edit self, id: ExpressionId, body: Expression) -> Clip {
+  if @loop_bodies.get(id) is some(earlier) { return earlier }
   if @catalog.is_flexible(body) { fail Misfit.flexible_loop }
 
   clip = @build(body, none)
-  @loop_bodies[at] = clip
+  @loop_bodies[id] = clip
   clip
 }
 
@@ -137,7 +137,7 @@ fn Assembler.fade(edit self, direction: Direction, ramp: Ramp) -> Effect {
 
 // A flexible source is made just long enough to reach the excerpt's end.
 fn Assembler.excerpt(edit self, inner: Expression, trim: Trim, room: Millis?) -> Clip {
-  spec whole = Expression { at: 0, form: :excerpt(inner, trim) }
+  spec whole = Form.excerpt(inner, trim).anywhere()
   proved require room is none or @catalog.timing().is_flexible(whole)
   claim if succeeds { @catalog.timing().fits(whole, room, result.length) }
 
@@ -159,7 +159,7 @@ fn Assembler.excerpt(edit self, inner: Expression, trim: Trim, room: Millis?) ->
 // The flexible layers last as long as the longest fixed one.
 fn Assembler.overlay(edit self, layers: Layers, room: Millis?) -> Clip {
   spec timing = (old @catalog).timing()
-  spec whole = Expression { at: 0, form: :overlay(layers) }
+  spec whole = Form.overlay(layers).anywhere()
   proved require room is none or timing.is_flexible(whole)
   claim if succeeds { timing.fits(whole, room, result.length) }
 

@@ -4,7 +4,7 @@ import ./catalog { Catalog }
 import ./clips
 import ./millis { Millis }
 import ./problem { Problem }
-import ./syntax { Expression, Item, Layer, Name, Time, Trim }
+import ./syntax { Expression, Form, Item, Layer, Name, Time, Trim }
 import ./misfit { Misfit }
 
 pub type Lengths {
@@ -171,7 +171,7 @@ fn Lengths.measure_overlay(edit self, layers: [Layer], depth: Size) -> Millis {
 }
 
 fn Lengths.measure_excerpt(edit self, inner: Expression, trim: Trim, depth: Size) -> Millis {
-  spec excerpt = Expression { at: 0, form: :excerpt(inner, trim) }
+  spec excerpt = Form.excerpt(inner, trim).anywhere()
   proved require not @catalog.timing().is_flexible(excerpt)
   claim if succeeds { @catalog.timing().lasts(excerpt, result) }
 

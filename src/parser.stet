@@ -4,7 +4,8 @@ import ./curves { Direction, DuckPercent, Percent, Shape }
 import ./millis { Millis }
 import ./problem { Problem }
 import ./syntax {
-  Amount, Definition, Ducking, Expression, Form, Item, Layer, Name, Ramp, Script, Term, Time, Trim,
+  Amount, Definition, Ducking, Expression, ExpressionId, Form, Item, Layer, Name, Ramp, Script,
+  Term, Time, Trim,
 }
 import ./tokens { Kind, Token }
 
@@ -15,7 +16,7 @@ const keywords: List<Text> = [
 
 const edit_keywords: List<Text> = ["from", "to", "for", "looped", "fade", "volume"]
 
-type Parser { tokens: List<Token>, position: Size = 0 }
+type Parser { tokens: List<Token>, position: Size = 0, expression_count: Size = 0 }
 
 pub fn parse(text: Str) -> Script {
   var parser = Parser { tokens: tokens.split(text) }
@@ -54,7 +55,7 @@ fn Parser.recording(edit self) -> Definition {
   }
 
   recording = Recording { name, file: file.text, duration: @millis() }
-  Definition { at, name, body: Expression { at, form: :recording(recording) } }
+  Definition { at, name, body: @numbered(at, :recording(recording)) }
 }
 
 // NAME = EXPRESSION
@@ -86,7 +87,7 @@ fn Parser.expression(edit self) -> Expression {
       return edited
     }
 
-    edited = Expression { at, form }
+    edited = @numbered(at, form)
   }
 }
 
@@ -105,7 +106,13 @@ fn Parser.operand(edit self) -> Expression {
     :named(@name().text)
   }
 
-  Expression { at, form }
+  @numbered(at, form)
+}
+
+// Every expression is made here, so that each has its own id.
+fn Parser.numbered(edit self, at: Size, take form: Form) -> Expression {
+  @expression_count += 1
+  Expression { id: ExpressionId { number: @expression_count }, at, form }
 }
 
 // One or more expressions in braces, with or without commas. Each may end with a duck.

@@ -12,7 +12,10 @@ pub data Script { definitions: List<Definition>, show: Text? }
 // A recording, a segment or the show.
 pub data Definition { at: Size, name: Text, body: Expression }
 
-pub data Expression { at: Size, form: Form }
+pub data Expression { id: ExpressionId, at: Size, form: Form }
+
+// No two expressions of a script have the same one, even if they're written alike.
+pub data ExpressionId { number: Size }
 
 pub type Form =
   | recording(Recording)
@@ -24,6 +27,11 @@ pub type Form =
   | looped(Expression)
   | fade(Expression, Direction, Ramp)
   | volume(Expression, Percent)
+
+// This form as an expression, for a claim that doesn't depend on where it's written.
+pub spec fn Form.anywhere(self) -> Expression {
+  Expression { id: ExpressionId { number: 0 }, at: 0, form: self }
+}
 
 pub type Layers = List<Layer> where it.size > 0
 

@@ -4,7 +4,7 @@ part of assembly
 // This is given no room, so a flexible item is rejected.
 fn Assembler.fixed_sequence(edit self, items: [Item]) -> Clip {
   spec timing = (old @catalog).timing()
-  spec whole = Expression { at: 0, form: :sequence(items) }
+  spec whole = Form.sequence(items).anywhere()
   claim if succeeds { timing.lasts(whole, result.length) }
 
   fixed = @fixed_items(items)
@@ -22,14 +22,14 @@ fn Assembler.fixed_sequence(edit self, items: [Item]) -> Clip {
 }
 
 // The one flexible item gets the room that the fixed ones leave, and what crossfades win back.
-fn Assembler.flexible_sequence(edit self, at: Size, items: [Item], room: Millis) -> Clip {
+fn Assembler.flexible_sequence(edit self, id: ExpressionId, items: [Item], room: Millis) -> Clip {
   claim if succeeds { result.length == room }
 
-  Outline { frame, flexible, index } = @outline(at, items)
+  Outline { frame, flexible, index } = @outline(id, items)
   left = Millis.of(room - frame.taken()) else {
     // If it doesn't fit in this either, it fits at no length, and that mistake is reported instead.
-    needed = @least_sequence_room(at, items)
-    _ = @flexible_sequence(at, items, needed)
+    needed = @least_sequence_room(id, items)
+    _ = @flexible_sequence(id, items, needed)
     fail Misfit.overrun(needed, room)
   }
 
@@ -44,8 +44,8 @@ fn Assembler.flexible_sequence(edit self, at: Size, items: [Item], room: Millis)
 
 // Lays out a flexible sequence, with the shortest silence that will do in place of its flexible
 // item.
-fn Assembler.outline(edit self, at: Size, items: [Item]) -> Outline {
-  if @outlines.get(at) is some(earlier) { return earlier }
+fn Assembler.outline(edit self, id: ExpressionId, items: [Item]) -> Outline {
+  if @outlines.get(id) is some(earlier) { return earlier }
 
   fixed = @fixed_items(items)
   flexible_index = fixed.find_where(clip => clip is none) else panic("the sequence is flexible")
@@ -65,7 +65,7 @@ fn Assembler.outline(edit self, at: Size, items: [Item]) -> Outline {
     index: flexible_index,
   }
 
-  @outlines[at] = outline
+  @outlines[id] = outline
   outline
 }
 

@@ -9,7 +9,7 @@ fn Assembler.least_room(edit self, expression: Expression) -> Millis {
     :named(name) => @least_named_room(name) catch Problem(problem) {
       fail Problem { ..problem, used_at: expression.at }
     }
-    :sequence(items) => @least_sequence_room(expression.at, items) catch Misfit(misfit) {
+    :sequence(items) => @least_sequence_room(expression.id, items) catch Misfit(misfit) {
       fail misfit.problem(expression.at)
     }
     :overlay(layers) => layers.map(layer => @least_room(layer.expression)).max() else 0
@@ -27,7 +27,7 @@ fn Assembler.least_named_room(edit self, name: Str) -> Millis {
   least
 }
 
-fn Assembler.least_sequence_room(edit self, at: Size, items: [Item]) -> Millis {
-  Outline { frame, flexible, .. } = @outline(at, items)
+fn Assembler.least_sequence_room(edit self, id: ExpressionId, items: [Item]) -> Millis {
+  Outline { frame, flexible, .. } = @outline(id, items)
   max(frame.length, clips.end_of(frame.taken(), @least_room(flexible)))
 }
