@@ -13,7 +13,7 @@ import ./problem { Problem }
 import ./syntax { Expression, ExpressionId, Form, Item, Layer, Layers, Ramp, Time, Trim }
 import ./misfit { Misfit }
 import ./timing { Timing }
-import ./sequences
+import ./sequences { Crossfade, Cue, Frame, Sequence }
 
 // A flexible segment has a clip for each length that it's used at. Those share its fixed parts,
 // which are kept by the id of their `looped` or `sequence`.
@@ -22,17 +22,14 @@ type Assembler {
   lengths: Lengths,
   built: Map<(Text, Millis?), Clip> = Map(),
   loop_bodies: Map<ExpressionId, Clip> = Map(),
-  outlines: Map<ExpressionId, Outline> = Map(),
+  frames: Map<ExpressionId, (Frame, Frozen<Expression>)> = Map(),
   least_rooms: Map<Text, Millis> = Map(),
 }
   claim identical(@lengths.catalog, @catalog)
   claim every (name, room), clip in @built {
     (room else @catalog.timing().lengths.get(name)) == clip.length
   }
-  claim every _, outline in @outlines { @catalog.timing().is_flexible(outline.flexible) }
-
-// The fixed items of a flexible sequence, and the other one with its index.
-data Outline { frame: sequences.Frame, flexible: Frozen<Expression>, index: Size }
+  claim every _, (_, flexible) in @frames { @catalog.timing().is_flexible(flexible) }
 
 // Returns the clip of this name. All the definitions are checked, even those that it doesn't use.
 pub fn assemble(catalog: Catalog, wanted: Str) -> Clip {

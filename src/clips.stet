@@ -143,6 +143,15 @@ proof fn layers_are_heard_together(parts: [Part], layers: [Clip], at: Int) {
 
 // Plays each part at its time, and lasts until the last has ended.
 pub fn mixed(take parts: List<Part>) -> Clip {
+  claim succeeds == every part in old parts { part.end() <= max_millis }
+  claim if succeeds {
+    result.content is :mix(all) and identical(all.parts, old parts)
+  }
+
+  claim if succeeds {
+    result.length == 0 or any part in old parts { part.end() == result.length }
+  }
+
   claim if succeeds {
     every time: Int { heard(result, time, []) == heard_in_mix(old parts, time, []) }
   }

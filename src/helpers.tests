@@ -6,7 +6,7 @@ import ./millis { Millis }
 import ./playlist { Entry }
 import ./problem { Problem }
 import ./text_list
-import ./sequences
+import ./sequences { Cue, Sequence }
 
 // Any script can play these. The first two keep times short, and the others are those of the lists
 // that the owner gave.
@@ -60,7 +60,7 @@ pub fn tape(name: Str, duration: Millis) -> Clip {
 }
 
 pub fn sequence(items: [Clip]) -> Clip {
-  var all = sequences.Sequence()
-  for item in items { all.push(item) }
+  var all = Sequence()
+  for clip in items { all.push(Cue { crossfade: none, clip }) }
   all.finish()
 }

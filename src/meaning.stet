@@ -3,8 +3,9 @@
 part proofs/meaning
 
 import ./clips { Clip, Recording }
-import ./curves { Duck, Effect, Fade }
+import ./curves { Direction, Duck, Effect, Fade }
 import ./mix { Part }
+import ./sequences { Crossfade, Cue }
 
 // An effect that applies, and how far into it we are.
 pub spec data Gain { effect: Effect, offset: Int }
@@ -81,6 +82,33 @@ pub spec fn gain_of(effect: Effect, offset: Int, clip_length: Int) -> [Gain] {
       if 0 <= elapsed < fade.length { [Gain { effect, offset: elapsed }] } else { [] }
     }
   }
+}
+
+// What's heard of a sequence's first items, if the crossfade `next` follows them. Both sides of a
+// crossfade count from when its later item starts, so they keep in step, and it fades no other
+// item.
+pub spec fn heard_in_sequence(cues: [Cue], next: Crossfade?, time: Int) -> [Sound] {
+  last = cues.last() else return []
+  earlier = cues[..cues.size - 1]
+  offset = time - next_start(earlier, last.crossfade)
+  fade_in = crossfade_gain(last.crossfade, :rising, offset)
+  fade_out = crossfade_gain(next, :falling, time - next_start(cues, next))
+  heard_in_sequence(earlier, last.crossfade, time) + heard(last.clip, offset, fade_out + fade_in)
+}
+
+// The item after these starts just when the last of them ends, or earlier by its crossfade.
+pub spec fn next_start(cues: [Cue], next: Crossfade?) -> Int {
+  last = cues.last() else return 0
+  next_start(cues[..cues.size - 1], last.crossfade) + last.clip.length - overlap(next)
+}
+
+pub spec fn overlap(crossfade: Crossfade?) -> Int { crossfade?.length else 0 }
+
+// The gain on one side of a crossfade, at a time since it began.
+pub spec fn crossfade_gain(crossfade: Crossfade?, direction: Direction, elapsed: Int) -> [Gain] {
+  Crossfade { length, shape, .. } = crossfade else return []
+  if not 0 <= elapsed < length { return [] }
+  [Gain { effect: :fade(Fade { direction, shape, length }), offset: elapsed }]
 }
 
 // Whether the clip plays an excerpt at this offset, at any volume.

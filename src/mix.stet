@@ -21,6 +21,8 @@ pub spec fn are_in_order(parts: [Part]) -> Bool {
 }
 
 pub fn Mix.new(take parts: List<Part>) -> Mix {
+  claim identical(result.parts, old parts)
+
   is_ordered = each_follows_the_last(parts)
   Mix { parts, is_ordered }
 }

@@ -1,7 +1,7 @@
 import ./curves { Direction, Duck, Effect, Fade }
 import ./helpers { sequence, summarize, tape }
 import ./millis { Millis, max_millis }
-import ./sequences
+import ./sequences { Crossfade, Cue, Sequence }
 
 fn fade(direction: Direction, length: Millis) -> Effect {
   :fade(Fade { direction, shape: :linear, length })
@@ -76,9 +76,9 @@ test "a muted item is left out of every repeat, and keeps its time" {
 }
 
 test "trimming through a crossfade keeps both of its halves in step" {
-  var pair = sequences.Sequence()
-  pair.push(tape("a", 10))
-  pair.crossfade_to(tape("b", 10), sequences.Crossfade { length: 4, shape: :linear })
+  var pair = Sequence()
+  pair.push(Cue { crossfade: none, clip: tape("a", 10) })
+  pair.push(Cue { crossfade: Crossfade { at: 0, length: 4, shape: :linear }, clip: tape("b", 10) })
   trimmed = pair.finish().excerpt(7, 16)
   expect summary(trimmed) == ["0 a 7..10", "0 b 1..10"]
   expect flatten(trimmed)[0].curves == [curve(fade(:falling, 4), 0, 1, 3)]

@@ -1,174 +1,180 @@
 // Clips that play one after another, and the crossfades between them.
-import ./clips
-import ./curves
-import ./meaning
-import ./millis
-import ./misfit
-import ./mix
+part proofs/sequences
 
-pub data Crossfade { length: millis.Millis, shape: curves.Shape }
+import ./clips { Clip }
+import ./curves { Direction, Fade, Shape }
+import ./meaning { crossfade_gain, heard, heard_in_mix, heard_in_sequence, next_start, overlap }
+import ./millis { Millis, max_millis }
+import ./misfit { Misfit }
+import ./mix { Part, are_in_order }
 
-// The gain on one of its two sides, at a time since it began.
-spec fn Crossfade.gain(self, direction: curves.Direction, elapsed: Int) -> [meaning.Gain] {
-  if not 0 <= elapsed < @length { return [] }
-  [
-    meaning.Gain {
-      effect: :fade(curves.Fade { direction, shape: @shape, length: @length }),
-      offset: elapsed,
-    },
-  ]
+// `at` is where its time is written in the script, for messages.
+pub data Crossfade { at: Size, length: Millis, shape: Shape }
+
+// An item of a sequence, and its crossfade from the one before.
+pub data Cue { crossfade: Crossfade?, clip: Clip }
+
+// Its items aren't faded until it's finished.
+pub type Sequence { pub readonly cues: List<Cue>, pub readonly end: Millis = 0 }
+  claim @end == next_start(@cues, none)
+  claim crossfades_fit(@cues, none) and crossfade_at(@cues, 0, none) is none
+
+pub fn Sequence.new(capacity: Size = 0) -> Sequence {
+  var cues = List<Cue>()
+  cues.reserve(capacity)
+  Sequence { cues }
 }
 
-// Clips that play one after another, and the time at which the last ends.
-pub type Sequence { parts: List<mix.Part> = [], pub readonly end: millis.Millis = 0 }
-  claim @end == if @parts.last() is some(last) { last.at + last.clip.length } else { 0 }
-  // No item plays on after the last one.
-  claim every part in @parts { part.at + part.clip.length <= @end }
-  claim mix.are_in_order(@parts)
+pub fn Sequence.push(edit self, take cue: Cue) {
+  require cue.crossfade is none or not @cues.is_empty()
 
-pub fn Sequence.new() -> Sequence { Sequence {} }
-
-spec fn Sequence.heard_at(self, at: Int) -> [meaning.Sound] { meaning.heard_in_mix(@parts, at, []) }
-
-pub fn Sequence.push(edit self, take clip: clips.Clip) {
-  claim succeeds == (old @end + old clip.length <= millis.max_millis)
-  claim if succeeds { @end == old @end + old clip.length }
-  claim if succeeds {
-    @parts == old @parts + [mix.Part { at: old @end, clip: old clip }]
-  }
-
-  // There's no gap and no overlap: the clip is heard alone, from just when the others end.
-  claim if succeeds {
-    every time: Int {
-      @heard_at(time)
-        == if time < old @end {
-          (old self).heard_at(time)
-        } else {
-          meaning.heard(old clip, time - old @end, [])
-        }
-    }
-  }
-
-  @place(@end, clip)
-}
-
-// Starts the clip early, and fades it in while the one before it fades out.
-pub fn Sequence.crossfade_to(edit self, take clip: clips.Clip, crossfade: Crossfade) {
-  require not @parts.is_empty()
-
-  spec earlier = (old @parts)[..(old @parts).size - 1]
-  spec outgoing = (old @parts)[(old @parts).size - 1]
-  spec start = old @end - crossfade.length
+  spec early = overlap(old cue.crossfade)
   claim succeeds
-    == (crossfade.length <= min(outgoing.clip.length, old clip.length)
-      and start + old clip.length <= millis.max_millis)
-  claim if succeeds { @end == start + old clip.length }
+    == (early <= min((old @cues).last()?.clip.length else 0, old cue.clip.length)
+      and old @end - early + old cue.clip.length <= max_millis)
+  claim if succeeds { @end == old @end - early + old cue.clip.length }
+  claim if succeeds { @cues == old @cues + [old cue] }
 
-  // Both fades run from when the clip starts until the one before it ends, and keep in step.
-  // Earlier items aren't faded.
-  claim if succeeds {
-    every time: Int {
-      @heard_at(time)
-        == meaning.heard_in_mix(earlier, time, [])
-          + meaning.heard(outgoing.clip, time - outgoing.at, crossfade.gain(:falling, time - start))
-          + meaning.heard(old clip, time - start, crossfade.gain(:rising, time - start))
-    }
-  }
+  length = cue.crossfade?.length else 0
+  shorter = min(@cues.last()?.clip.length else 0, cue.clip.length)
+  if length > shorter { fail Misfit.long_fade(length, shorter) }
 
-  // The clip alone is now the last item, so it's all that the next crossfade will fade out.
-  claim if succeeds {
-    @parts.last() is some(last) and last.at == start and every offset: Int {
-      meaning.heard(last.clip, offset, [])
-        == meaning.heard(old clip, offset, crossfade.gain(:rising, offset))
-    }
-  }
-
-  Crossfade { length, shape } = crossfade
-  edit previous = @parts[@parts.size - 1].clip
-  shorter = min(previous.length, clip.length)
-  if length > shorter { fail misfit.Misfit.long_fade(length, shorter) }
-
-  previous = previous.shaped(:fade(curves.Fade { direction: :falling, shape, length }))
-  @place(@end - length, clip.shaped(:fade(curves.Fade { direction: :rising, shape, length })))
+  @end = clips.end_of(@end - length, cue.clip.length)
+  @cues.push(cue)
 }
 
-fn Sequence.place(edit self, at: millis.Millis, take clip: clips.Clip) {
-  proved require at + clip.length >= @end
-  proved require if @parts.last() is some(last) { last.at <= at }
-
-  @end = clips.end_of(at, clip.length)
-  @parts.push(mix.Part { at, clip })
-}
-
-pub fn Sequence.finish(take self) -> clips.Clip {
+pub fn Sequence.finish(self) -> Clip {
   claim succeeds
-  claim if succeeds { result.length == old @end }
-  claim if succeeds {
-    every time: Int { meaning.heard(result, time, []) == (old self).heard_at(time) }
-  }
+  claim if succeeds { is_sequence_of(result, @cues, none) }
 
-  // So a cut can always search it.
-  claim if succeeds { result.content is :mix(all) and mix.are_in_order(all.parts) }
-
-  clips.mixed(@parts)
+  joined(@cues, none)
 }
 
-// A sequence with a gap in place of one item. Filling the gap takes the same time and memory
-// however many other items there are.
+// Whether the clip plays these items in turn, and fades the last one out by the crossfade `next`.
+// Its parts are in order too, so a cut can always search them.
+pub spec fn is_sequence_of(clip: Clip, cues: [Cue], next: Crossfade?) -> Bool {
+  clip.length == next_start(cues, none)
+    and (every time: Int { heard(clip, time, []) == heard_in_sequence(cues, next, time) })
+    and clip.content is :mix(all)
+    and are_in_order(all.parts)
+}
+
+fn joined(cues: [Cue], next: Crossfade?) -> Clip {
+  proved require crossfades_fit(cues, next) and next_start(cues, none) <= max_millis
+  claim succeeds
+  claim if succeeds { is_sequence_of(result, cues, next) }
+
+  var parts = List<Part>(), start: Millis = 0
+  parts.reserve(cues.size)
+  for index, cue in cues {
+    invariant parts.size == index and are_in_order(parts)
+    invariant start == next_start(cues[..index], crossfade_at(cues, index, next))
+    invariant every part in parts {
+      part.at <= start and part.end() <= next_start(cues[..index], none)
+    }
+
+    invariant if parts.last() is some(last) { last.end() == next_start(cues[..index], none) }
+    invariant every time: Int {
+      heard_in_mix(parts, time, [])
+        == heard_in_sequence(cues[..index], crossfade_at(cues, index, next), time)
+    }
+
+    outgoing = if cues.get(index + 1) is some(following) { following.crossfade } else { next }
+    parts.push(Part { at: start, clip: crossfaded(cue.clip, cue.crossfade, outgoing) })
+    start += cue.clip.length - (outgoing?.length else 0)
+  }
+
+  clips.mixed(parts)
+}
+
+// Gives an item its own sides of the crossfades before and after it.
+fn crossfaded(take clip: Clip, incoming: Crossfade?, outgoing: Crossfade?) -> Clip {
+  claim succeeds == (max(overlap(incoming), overlap(outgoing)) <= old clip.length)
+  claim if succeeds { is_crossfaded(result, old clip, incoming, outgoing) }
+
+  faded(faded(clip, :rising, incoming), :falling, outgoing)
+}
+
+fn faded(take clip: Clip, direction: Direction, crossfade: Crossfade?) -> Clip {
+  Crossfade { at, length, shape } = crossfade else return clip
+  clip.shaped(:fade(Fade { direction, shape, length })) catch misfit { fail misfit.problem(at) }
+}
+
+// A sequence with a gap in place of one item's clip. The items on each side are already joined, so
+// filling the gap takes the same time and memory however many of them there are.
 pub type Frame {
-  before: clips.Clip,
-  gap: mix.Part,
-  after: clips.Clip,
-  pub readonly length: millis.Millis,
+  before: Clip,
+  incoming: Crossfade?,
+  outgoing: Crossfade?,
+  after: Clip,
+  earlier: ProofOnly<List<Cue>>,
+  later: ProofOnly<List<Cue>>,
 }
-  // The earlier items end by the end of the gap, and any later ones end the sequence.
-  claim @before.length <= @gap.end() and @length == max(@gap.end(), @after.length)
+  // The gap's neighbors have the other sides of its own two crossfades.
+  claim is_sequence_of(@before, @earlier, @incoming) and overlap(@incoming) <= @before.length
+  claim is_sequence_of(@after, @later, none) and overlap(@outgoing) <= @after.length
+  claim @outgoing == crossfade_at(@later, 0, none) and crossfades_fit(@later, none)
+  // The other items take no more than the longest time.
+  claim @before.length - overlap(@incoming) + @after.length - overlap(@outgoing) <= max_millis
 
-// Takes out the item at this index. Its neighbors keep their own sides of any crossfades.
+// The whole sequence's items, with this clip in the gap.
+spec fn Frame.cues_with(self, clip: Clip) -> [Cue] {
+  @earlier + [Cue { crossfade: @incoming, clip }] + @later
+}
+
+// Takes out the clip at this index.
 pub fn Sequence.frame_around(self, index: Size) -> Frame {
-  require index < @parts.size
+  require index < @cues.size
   claim succeeds
-  claim if succeeds { result.length == @end and result.gap == @parts[index] }
   claim if succeeds {
-    every time: Int {
-      meaning.heard(result.before, time, []) == meaning.heard_in_mix(@parts[..index], time, [])
-        and meaning.heard(result.after, time, [])
-          == meaning.heard_in_mix(@parts[index + 1..], time, [])
+    every clip: Clip {
+      result.cues_with(clip) == @cues[..index] + [Cue { ..@cues[index], clip }] + @cues[index + 1..]
     }
   }
 
+  proof pieces_fit(@cues, none, index)
+  proof pieces_fit(@cues, none, index + 1)
+  incoming = @cues[index].crossfade
   Frame {
-    before: clips.mixed(@parts[..index]),
-    gap: @parts[index],
-    after: clips.mixed(@parts[index + 1..]),
-    length: @end,
+    before: joined(@cues[..index], incoming),
+    incoming,
+    outgoing: @cues.get(index + 1)?.crossfade,
+    after: joined(@cues[index + 1..], none),
+    earlier: proof_only(@cues[..index]),
+    later: proof_only(@cues[index + 1..]),
   }
 }
 
 // How much longer the sequence is than what's in its gap.
-pub fn Frame.taken(self) -> millis.Millis { @length - @gap.clip.length }
+pub fn Frame.taken(self) -> Millis { @gap_start() + @after.length - (@outgoing?.length else 0) }
 
-pub fn Frame.filled(self, take clip: clips.Clip) -> clips.Clip {
-  require clip.length >= @gap.clip.length
+fn Frame.gap_start(self) -> Millis { @before.length - (@incoming?.length else 0) }
 
-  spec extra = old clip.length - @gap.clip.length
-  claim succeeds == (@length + extra <= millis.max_millis)
-  claim if succeeds { result.length == @length + extra }
+// The shortest clip that has room for both of the gap's crossfades.
+pub fn Frame.least_gap(self) -> Millis { max(@incoming?.length else 0, @outgoing?.length else 0) }
 
-  // The clip starts where the gap did, and the later items move by just the time that it adds.
-  claim if succeeds {
-    every time: Int {
-      meaning.heard(result, time, [])
-        == meaning.heard(@before, time, [])
-          + meaning.heard(old clip, time - @gap.at, [])
-          + meaning.heard(@after, time - extra, [])
-    }
+pub fn Frame.filled(self, take clip: Clip) -> Clip {
+  claim succeeds == (@least_gap() <= old clip.length <= max_millis - @taken())
+  claim if succeeds { result.length == @taken() + old clip.length }
+
+  // It's as if the clip had been an item all along, so both sides of its crossfades are in step.
+  claim if succeeds { is_sequence_of(result, @cues_with(old clip), none) }
+
+  middle = Part { at: @gap_start(), clip: crossfaded(clip, @incoming, @outgoing) }
+  after_start = clips.end_of(middle.at, middle.clip.length) - (@outgoing?.length else 0)
+  parts: List<Part> = [
+    Part { at: 0, clip: @before },
+    middle,
+    Part { at: after_start, clip: @after },
+  ]
+
+  proof filling_makes_the_sequence(self, old clip, parts[1].clip, 0)
+  prove every time: Int {
+    heard_in_mix(parts, time, []) == heard_in_sequence(@cues_with(old clip), none, time)
+  } by {
+    three_parts_are_heard_together(parts, time)
+    filling_makes_the_sequence(self, old clip, parts[1].clip, time)
   }
 
-  delay = clip.length - @gap.clip.length
-  clips.mixed([
-    mix.Part { at: 0, clip: @before },
-    mix.Part { at: @gap.at, clip },
-    mix.Part { at: delay, clip: @after },
-  ])
+  clips.mixed(parts)
 }

@@ -8,7 +8,7 @@ fn Assembler.fixed_sequence(edit self, items: [Item]) -> Clip {
   claim if succeeds { timing.lasts(whole, result.length) }
 
   fixed = @fixed_items(items)
-  var sequence = sequences.Sequence()
+  var sequence = Sequence(capacity: items.size)
   for index, item in items {
     invariant sequence.end
       == items[..index].sum(done => timing.length(done.expression) - timing.overlap(done))
@@ -25,7 +25,7 @@ fn Assembler.fixed_sequence(edit self, items: [Item]) -> Clip {
 fn Assembler.flexible_sequence(edit self, id: ExpressionId, items: [Item], room: Millis) -> Clip {
   claim if succeeds { result.length == room }
 
-  Outline { frame, flexible, index } = @outline(id, items)
+  (frame, flexible) = @frame_of(id, items)
   left = Millis.of(room - frame.taken()) else {
     // If it doesn't fit in this either, it fits at no length, and that mistake is reported instead.
     needed = @least_sequence_room(id, items)
@@ -33,48 +33,26 @@ fn Assembler.flexible_sequence(edit self, id: ExpressionId, items: [Item], room:
     fail Misfit.overrun(needed, room)
   }
 
-  var clip = @build(flexible, left)
-  for (direction, ramp) in crossfades_of(items, index) {
-    fade = @fade(direction, ramp)
-    clip = clip.shaped(fade) catch misfit { fail misfit.problem(ramp.length.at) }
-  }
-
-  frame.filled(clip)
+  frame.filled(@build(flexible, left))
 }
 
-// Lays out a flexible sequence, with the shortest silence that will do in place of its flexible
-// item.
-fn Assembler.outline(edit self, id: ExpressionId, items: [Item]) -> Outline {
-  if @outlines.get(id) is some(earlier) { return earlier }
+// Returns the frame that a flexible sequence's fixed items make, and the item that goes in its gap.
+fn Assembler.frame_of(edit self, id: ExpressionId, items: [Item]) -> (Frame, Frozen<Expression>) {
+  if @frames.get(id) is some(earlier) { return earlier }
 
   fixed = @fixed_items(items)
-  flexible_index = fixed.find_where(clip => clip is none) else panic("the sequence is flexible")
-  var gap: Millis = 0
-  for (_, ramp) in crossfades_of(items, flexible_index) {
-    gap = max(gap, @lengths.evaluate(ramp.length))
-  }
+  gap = fixed.find_where(clip => clip is none) else panic("the sequence is flexible")
 
-  var sequence = sequences.Sequence()
-  for index, item in items {
-    @add_item(edit sequence, item, fixed[index] else clips.silence(gap))
-  }
+  // The shortest silence that has room for both of its crossfades stands in for the flexible item.
+  ramps = items[gap..].first_items(2).filter_map(item => item.crossfade)
+  stand_in = clips.silence(ramps.map(ramp => @lengths.evaluate(ramp.length)).max() else 0)
 
-  outline = Outline {
-    frame: sequence.frame_around(flexible_index),
-    flexible: items[flexible_index].expression,
-    index: flexible_index,
-  }
+  var sequence = Sequence(capacity: items.size)
+  for index, item in items { @add_item(edit sequence, item, fixed[index] else stand_in) }
 
-  @outlines[id] = outline
-  outline
-}
-
-// An item fades in by its own crossfade, and out by the next item's.
-fn crossfades_of(items: [Item], index: Size) -> List<(Direction, read Ramp)> {
-  var sides = List<(Direction, read Ramp)>()
-  if items[index].crossfade is some(ramp) { sides.push((:rising, ramp)) }
-  if items.get(index + 1)?.crossfade is some(ramp) { sides.push((:falling, ramp)) }
-  sides
+  framed = (sequence.frame_around(gap), items[gap].expression)
+  @frames[id] = framed
+  framed
 }
 
 fn Assembler.fixed_items(edit self, items: [Item]) -> List<Clip?> {
@@ -89,12 +67,13 @@ fn Assembler.fixed_items(edit self, items: [Item]) -> List<Clip?> {
   fixed
 }
 
-fn Assembler.add_item(edit self, edit sequence: sequences.Sequence, item: Item, take clip: Clip) {
+fn Assembler.add_item(edit self, edit sequence: Sequence, item: Item, take clip: Clip) {
   claim if succeeds {
     sequence.end == old sequence.end + old clip.length - @catalog.timing().overlap(item)
   }
 
-  ramp = item.crossfade else return sequence.push(clip)
-  crossfade = sequences.Crossfade { length: @lengths.evaluate(ramp.length), shape: ramp.shape }
-  sequence.crossfade_to(clip, crossfade) catch misfit { fail misfit.problem(ramp.length.at) }
+  ramp = item.crossfade else return sequence.push(Cue { crossfade: none, clip })
+  at = ramp.length.at
+  crossfade = Crossfade { at, length: @lengths.evaluate(ramp.length), shape: ramp.shape }
+  sequence.push(Cue { crossfade, clip }) catch misfit { fail misfit.problem(at) }
 }

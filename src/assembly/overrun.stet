@@ -28,6 +28,6 @@ fn Assembler.least_named_room(edit self, name: Str) -> Millis {
 }
 
 fn Assembler.least_sequence_room(edit self, id: ExpressionId, items: [Item]) -> Millis {
-  Outline { frame, flexible, .. } = @outline(id, items)
-  max(frame.length, clips.end_of(frame.taken(), @least_room(flexible)))
+  (frame, flexible) = @frame_of(id, items)
+  clips.end_of(frame.taken(), max(frame.least_gap(), @least_room(flexible)))
 }
