@@ -23,7 +23,6 @@ type Assembler {
   built: Map<(Text, Millis?), Clip> = Map(),
   loop_bodies: Map<ExpressionId, Clip> = Map(),
   frames: Map<ExpressionId, (Frame, Frozen<Expression>)> = Map(),
-  least_rooms: Map<Text, Millis> = Map(),
 }
   claim identical(@lengths.catalog, @catalog)
   claim every (name, room), clip in @built {
@@ -90,7 +89,7 @@ fn Assembler.build_form(edit self, expression: Expression, room: Millis?) -> Cli
     }
     :silence => clips.silence(room else fail Misfit.endless)
     :sequence(items) => if room is some(length) {
-      @flexible_sequence(expression.id, items, length)
+      @flexible_sequence(expression, items, length)
     } else {
       @fixed_sequence(items)
     }
@@ -98,8 +97,8 @@ fn Assembler.build_form(edit self, expression: Expression, room: Millis?) -> Cli
     :excerpt(inner, trim) => @excerpt(inner, trim, room)
     :looped(body) => @loop_body(expression.id, body).looped(room else fail Misfit.endless)
     :fade(inner, direction, ramp) => {
-      fade = @fade(direction, ramp)
-      @build(inner, room).shaped(fade)
+      fade = Fade { direction, shape: ramp.shape, length: @lengths.evaluate(ramp.length) }
+      @build(inner, room).shaped(:fade(fade))
     }
     :volume(inner, percent) => @build(inner, room).shaped(:volume(percent))
   }
@@ -126,10 +125,6 @@ fn Assembler.loop_body(edit self, id: ExpressionId, body: Expression) -> Clip {
   clip = @build(body, none)
   @loop_bodies[id] = clip
   clip
-}
-
-fn Assembler.fade(edit self, direction: Direction, ramp: Ramp) -> Effect {
-  :fade(Fade { direction, shape: ramp.shape, length: @lengths.evaluate(ramp.length) })
 }
 
 // A flexible source is made just long enough to reach the excerpt's end.

@@ -32,6 +32,13 @@ echo 'the deepest groups'
 { echo 'show all ='; repeat 3998 'sequence {'; echo voix; repeat 3998 '}'; } | expect_exit 0 compile
 expect_excerpts 1
 
+echo 'the deepest flexible sequences, with just enough room and with too little'
+{ repeat 3997 'sequence { v crossfade 1s'; echo silence; repeat 3997 '}'; } > nested
+{ echo 'show all ='; cat nested; echo 'for 21:05:44'; } | expect_exit 0 compile
+expect_excerpts 3997
+{ echo 'show all ='; cat nested; echo 'for 1s'; } | expect_exit 1 compile
+expect_text err 'needs at least 21:05:44.000'
+
 echo 'a long chain of lengths, measured from inside the deepest groups'
 {
   echo 'show all ='; repeat 3995 'sequence {'; echo 'voix for length(s20000)'; repeat 3995 '}'

@@ -22,17 +22,12 @@ fn Assembler.fixed_sequence(edit self, items: [Item]) -> Clip {
 }
 
 // The one flexible item gets the room that the fixed ones leave, and what crossfades win back.
-fn Assembler.flexible_sequence(edit self, id: ExpressionId, items: [Item], room: Millis) -> Clip {
+fn Assembler.flexible_sequence(edit self, whole: Expression, items: [Item], room: Millis) -> Clip {
+  proved require @catalog.timing().is_flexible(whole)
   claim if succeeds { result.length == room }
 
-  (frame, flexible) = @frame_of(id, items)
-  left = Millis.of(room - frame.taken()) else {
-    // If it doesn't fit in this either, it fits at no length, and that mistake is reported instead.
-    needed = @least_sequence_room(id, items)
-    _ = @flexible_sequence(id, items, needed)
-    fail Misfit.overrun(needed, room)
-  }
-
+  (frame, flexible) = @frame_of(whole.id, items)
+  left = Millis.of(room - frame.taken()) else fail Misfit.overrun(@needed_room(whole), room)
   frame.filled(@build(flexible, left))
 }
 
