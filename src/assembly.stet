@@ -5,15 +5,15 @@ part assembly/ducks, assembly/layout, assembly/overrun
 
 import ./catalog { Catalog }
 import ./clips { Clip }
-import ./curves { Direction, Duck, DuckTime, Effect, Fade }
+import ./curves { Duck, DuckTime, Fade }
 import ./lengths { Lengths }
 import ./meaning { is_on }
 import ./millis { Millis, max_millis }
-import ./problem { Problem }
-import ./syntax { Expression, ExpressionId, Form, Item, Layer, Layers, Ramp, Time, Trim }
 import ./misfit { Misfit }
-import ./timing { Timing }
+import ./problem { Problem }
 import ./sequences { Crossfade, Cue, Frame, Sequence }
+import ./syntax { Expression, ExpressionId, Form, Item, Layer, Layers, Time, Trim }
+import ./timing { Timing }
 
 // A flexible segment has a clip for each length that it's used at. Those share its fixed parts,
 // which are kept by the id of their `looped` or `sequence`.

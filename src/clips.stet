@@ -1,11 +1,10 @@
 // A clip is an edit in which every length is known. Clips share their parts, so a segment that's
 // used many times is only stored once.
-import ./curves { Direction, Duck, Effect, Fade, Shape }
-import ./meaning { Gain, Sound, duck_gain, gain_of, heard, heard_in_mix, is_on }
+import ./curves { Duck, Effect }
+import ./meaning { Sound, duck_gain, gain_of, heard, heard_in_mix, is_on }
 import ./millis { Millis, max_millis }
 import ./misfit { Misfit }
-import ./mix { Mix, Part, are_in_order }
-import ./sequences
+import ./mix { Mix, Part }
 
 pub data Recording { name: Text, file: Text, duration: Millis }
 

@@ -5,8 +5,8 @@ import ./json_list
 import ./millis { Millis }
 import ./playlist { Entry }
 import ./problem { Problem }
-import ./text_list
 import ./sequences { Cue, Sequence }
+import ./text_list
 
 // Any script can play these. The first two keep times short, and the others are those of the lists
 // that the owner gave.

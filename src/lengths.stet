@@ -3,9 +3,9 @@
 import ./catalog { Catalog }
 import ./clips
 import ./millis { Millis }
+import ./misfit { Misfit }
 import ./problem { Problem }
 import ./syntax { Expression, Form, Item, Layer, Name, Time, Trim }
-import ./misfit { Misfit }
 
 pub type Lengths {
   pub readonly catalog: read Catalog,
