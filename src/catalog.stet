@@ -32,12 +32,13 @@ pub fn Catalog.new(definitions: [Definition]) -> Catalog {
     }
 
     if depths.has(name) { panic("the playing order has each name once") }
-    depths[name] = depth(by_name[name].body, depths)
+    next = by_name.swap_remove(name) else panic("the playing order has only defined names")
+    depths[name] = depth(next.body, depths)
     if depths[name] > syntax.max_nesting { fail TooDeep {} }
 
     spec before = catalog.flexible_names
-    if catalog.is_flexible(by_name[name].body) { catalog.flexible_names.add(name) }
-    catalog.definitions[name] = by_name[name]
+    if catalog.is_flexible(next.body) { catalog.flexible_names.add(name) }
+    catalog.definitions[name] = next
     prove every _, definition in catalog.definitions {
       stretches(definition.body, catalog.flexible_names) == stretches(definition.body, before)
     } by {
