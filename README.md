@@ -1,18 +1,18 @@
 # Radio Edits to Playlists
 
-`playout` compiles a script of nested trims, overlays, loops, fades and ducks into a flat playout
-list: start times, source offsets and the volume curves to multiply. It goes by the durations that
-the script declares, and never opens an audio file.
+`playout` is for the producers of a French streaming station, who put shows together from segments
+that are themselves edits of other recordings. You describe a show in a short script: what follows
+what, where it's trimmed and faded, and which music loops beneath a voice until it ends.
 
-    stet build -o tmp/playout
-    tmp/playout examples/matinale.radio                  # a table
-    tmp/playout --json examples/matinale.radio           # for a playout system
-    tmp/playout --segment édito examples/matinale.radio  # one segment, in place of the show
+A playout system can't follow edits of edits, and working them out by hand is easy to get wrong. So
+`playout` turns the script into a flat list, which says when to start each original recording, how far
+into it, and with which volume curves. It goes by the durations that the script declares, and never
+opens an audio file.
 
-With no file, it reads standard input. It exits with 1 if the script is rejected, and then prints no
-list; with 2 for a wrong option or a script that can't be read as UTF-8; and with 3 if output is lost.
+## Listing a show
 
-## An example
+This is the script in examples/matinale.radio. A jingle crossfades into an editorial, which is read
+over quiet music.
 
 ```
 recording jingle = "habillage/jingle.wav" 6s
@@ -31,6 +31,14 @@ show matinale = sequence {
 }
 ```
 
+Run these commands from the top of this repository, to build the program and list that show:
+
+    stet build -o tmp/playout
+    tmp/playout examples/matinale.radio
+
+The second prints this table. Each row that names a file is an excerpt, which plays from START to END
+in the show, beginning at OFFSET in its recording. The rows below it are its volume curves.
+
 ```
 matinale lasts 1:06.500
    START       END    OFFSET  SOURCE
@@ -48,6 +56,15 @@ matinale lasts 1:06.500
 1:04.500  1:06.500              × linear fade from 2/3 to 1/3
 1:04.500  1:06.500              × volume 25%
 ```
+
+You can also write the list as JSON for a playout system, or list one segment in place of the show:
+
+    tmp/playout --json examples/matinale.radio
+    tmp/playout --segment édito examples/matinale.radio
+
+With no file, the program reads standard input. If the script has a mistake, it says what's wrong,
+prints no list and exits with 1. It exits with 2 for a wrong option or a script that can't be read as
+UTF-8, and with 3 if its output is lost.
 
 ## Scripts
 
@@ -199,18 +216,20 @@ segment's fixed parts are built once, however many lengths it's used at. These t
 
 ## What's proved, and what's tested
 
-The compiler reads a script, works out its lengths, assembles the show from edits, flattens it into a
-list, and prints that. The proofs don't reach all the way from the script to the list: it's only
-tested that the edits that get assembled are the ones that you wrote. Nor do they limit time or
-memory, or rule out a crash.
+What's *proved* holds for every input, while what's *tested* has only been tried on examples and
+generated scripts. `stet prove` checks the proofs, and `stet test --scripts` runs the tests.
+
+The proofs cover a show's lengths, what each edit does to the sound, and that the list plays the result.
+They don't reach all the way back to your script: it's only tested that the edits that get made are the
+ones that you wrote. Nor do they limit time or memory, or rule out a crash.
 
 **Lengths** are proved for every script that's accepted. src/timing.stet defines them.
 
-- Each segment is built to the length that its definition comes to, and `length(x)` gives that same
-  length. Sums and differences of times are exact.
+- Each segment lasts as long as its definition comes to, and `length(x)` gives that same length.
+  Sums and differences of times are exact.
 - A script is rejected if a fixed segment's length depends on itself, directly or through others,
   even if that segment isn't played.
-- A flexible part exactly fills the time that it's given, and is never built without one. Beneath a
+- A flexible part exactly fills the time that it's given, and is never used without one. Beneath a
   voice, it ends just when the longest fixed layer does.
 
 **Each edit** is proved for whatever it's given. src/meaning.stet defines how edits sound.
@@ -222,9 +241,8 @@ memory, or rule out a crash.
   moves nothing.
 - An overlay plays each layer once from its start, and lasts as long as the longest.
 - A sequence's next item starts just when the others end, or earlier by the length of its crossfade.
-  A crossfade fades its two neighbors in step, and nothing else.
-- A flexible item starts where the gap that was left for it does. The items before it stay as they
-  were, and those after it move by just the time that it adds.
+  A crossfade fades its two neighbors in step, and nothing else. Both rules also hold when one of the
+  items is flexible, whatever length it's given.
 
 **A duck** is proved for any layer and any voice. src/meaning.stet defines its gain.
 
@@ -235,7 +253,7 @@ memory, or rule out a crash.
 - When an overlay's layers are ducked, each gets the percentage and times that are written on it, and
   the voice is just the layers that don't duck.
 
-**The list** is proved for any show or segment, once it's assembled.
+**The list** is proved for any show or segment, however its edits are nested.
 
 - No excerpt reaches outside its recording's declared duration, and no curve outside its excerpt.
 - At every millisecond, the list plays all of the show that isn't muted, and nothing else. Each
@@ -245,30 +263,31 @@ memory, or rule out a crash.
 - The JSON states that list exactly. Moving steadily between a curve's printed levels gives the
   original fade's level at each millisecond, however it was trimmed.
 
-**Checked on every run:** that the definitions have been sorted so that each comes once, after those
-that it plays. The proofs about lengths rely on that order. Also that a sequence fits the length
-that it's said to need, by building it at that length.
+**Two things are checked each time that they're used.** The proofs about lengths rely on taking each
+definition once, after those that it plays, and the program checks that order. And before it tells you
+what a sequence "needs at least", it tries the sequence at that length.
 
-**Only tested:**
+**The rest is only tested.** The tests check these things:
 
-- Reading scripts and times, collecting their definitions, and the command line.
-- That the list is of the show or segment that you asked for, and is headed by its name and length.
-- That a correct script is accepted, and what's said about a wrong one. That includes that a sequence
-  fits nothing shorter than it's said to need.
-- That the order of definitions changes neither whether a script is accepted nor its list.
-- That flexible segments whose lengths depend on each other are rejected.
-- That assembling passes each edit the parts, times, shape and volume that the script wrote, that a
-  flexible item gets its own sides of its crossfades, and that a flexible part's fade out finishes at
-  its `to` or `for`. The proofs only show that the lengths come out right.
-- That assembling ducks every overlay that asks for it, and plays the ducked layers.
-- Where the list splits its excerpts, and the order of those that start together. That includes that
-  ducking splits none, that a low stretch is one curve, and that leaving out what's muted splits,
-  joins or reorders no other excerpt or curve.
-- That what's muted is still checked.
-- That what's trimmed away or muted takes [little time](#time-and-memory).
-- The table. Its levels come from the same proved function as the JSON's, and reducing them to
-  fractions is proved exact, but writing its rows isn't proved.
+- Scripts, times and the command line are read correctly, and each name finds its definition.
+- The list is of the show or segment that you asked for, and is headed by its name and length.
+- A correct script is accepted, and a wrong one gets the right message. A sequence fits nothing
+  shorter than it's said to need.
+- The order of definitions changes neither whether a script is accepted nor its list.
+- Flexible segments whose lengths depend on each other are rejected.
+- Each edit, sequence and crossfade gets the parts, times, shape and volume that you wrote, and a
+  flexible part's fade out finishes at its `to` or `for`. Here the proofs only show that the lengths
+  come out right.
+- Every overlay that asks for a duck gets one, and plays its ducked layers.
+- The list splits its excerpts in the right places, and those that start together are in the right
+  order. Ducking splits none, and a low stretch is one curve. Leaving out what's muted splits, joins or
+  reorders no other excerpt or curve.
+- What's muted is still checked for mistakes.
+- What's trimmed away or muted takes [little time](#time-and-memory).
+- The table's rows are written correctly. Only its levels are proved: they're the same as the JSON's,
+  and are reduced to fractions exactly.
 
-For those, src/compiler.tests compares the table and the JSON of generated scripts, byte for byte,
-with a separate model that splices tape (src/model/). The scripts use every edit and ducks, and some
-have segments that refer to each other or to themselves. Both have to reject the same scripts.
+The main test, in src/compiler.tests, compares the table and the JSON of generated scripts, byte for
+byte, with those of a separate model that splices tape (src/model/). The scripts use every edit and
+ducks, and some have segments that refer to each other or to themselves. The program and the model have
+to reject the same scripts.
