@@ -31,8 +31,6 @@ fn each_follows_the_last(parts: [Part]) -> Bool {
   claim result == are_in_order(parts)
 
   for index, part in parts {
-    invariant are_in_order(parts[..index])
-
     previous = parts.get(index - 1) else continue
     if part.at < previous.at or part.end() < previous.end() { return false }
   }

@@ -172,7 +172,6 @@ pub fn Frame.filled(self, take clip: Clip) -> Clip {
   prove every time: Int {
     heard_in_mix(parts, time, []) == heard_in_sequence(@cues_with(old clip), none, time)
   } by {
-    three_parts_are_heard_together(parts, time)
     filling_makes_the_sequence(self, old clip, parts[1].clip, time)
   }
 

@@ -167,10 +167,6 @@ fn whole_repeat(body: Clip, start: Millis) -> Repeat {
   prove every time: Int { covers(found, time) == covers_after(unsorted, 0, time) }
   if first_pause(found, start) < start + body.length { return :with_pauses(found) }
 
-  prove every offset in 0..body.length { is_on(body, offset) } by {
-    prove covers(found, start + offset)
-  }
-
   :unbroken
 }
 

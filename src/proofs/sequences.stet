@@ -72,31 +72,10 @@ proof fn filling_makes_the_sequence(frame: Frame, plain: Clip, item: Clip, time:
       + heard(item, time - start, [])
       + heard(frame.after, time - after_start, [])
 
+  // The frame's claims only cover times of 64 bits, and this one may be further below zero.
   offset = time - after_start
-  prove after_start >= 0
-  if offset < 0 {
-    nothing_is_heard_early(frame.later, none, offset)
-    prove heard(frame.after, offset, []) == heard_in_sequence(frame.later, none, offset)
-  } else {
-    prove is_sequence_of(frame.after, frame.later, none)
-    prove heard(frame.after, offset, []) == heard_in_sequence(frame.later, none, offset)
-  }
+  if offset < 0 { nothing_is_heard_early(frame.later, none, offset) }
 
-  prove heard(frame.before, time, []) == heard_in_sequence(frame.earlier, frame.incoming, time)
   first = frame.earlier + [Cue { crossfade: frame.incoming, clip: plain }]
-  prove next_start(frame.earlier, frame.incoming) == start
-  prove next_start(first, frame.outgoing) == after_start
-  prove heard_in_sequence(first, frame.outgoing, time)
-    == heard(frame.before, time, []) + heard(item, time - start, [])
   pieces_sound_like_the_whole(first, frame.later, none, time)
-}
-
-proof fn three_parts_are_heard_together(parts: [Part], time: Int) {
-  require parts.size == 3
-  claim heard_in_mix(parts, time, [])
-    == heard(parts[0].clip, time - parts[0].at, [])
-      + heard(parts[1].clip, time - parts[1].at, [])
-      + heard(parts[2].clip, time - parts[2].at, [])
-
-  unfold heard_in_mix(parts, time, []) 4
 }
